@@ -1,0 +1,94 @@
+// Descends the tree one folder at a time, with no recursion and no whole paths.
+import io
+import system { FsError, OpenFile }
+import ./disk
+import ./handles { Capacity, Handles }
+import ./tree { FolderId, Identity, Tree }
+
+// A subfolder that has been listed in its parent, and not yet entered.
+type Pending { parent: FolderId, name: Text }
+
+type Descent {
+  tree: Tree,
+  handles: Handles,
+  pending: List<Pending> = [],
+  seen: Set<Identity>,
+  // The names from the top down to the folder that was entered last, and how often each is there.
+  trail: List<Text> = [],
+  trail_counts: Map<Text, Int> = Map(),
+}
+
+// Reads all that's below `top`. It fails only if `top` itself can't be read, and records any other
+// problem in the tree.
+pub fn descend(take top: io.Folder, capacity: Capacity) -> Tree {
+  (identity, entries) = (disk.identity_of(top.handle), disk.list(top.handle)) catch reason {
+    fail top.error("", reason)
+  }
+
+  var descent = Descent {
+    tree: Tree.new(identity),
+    handles: Handles.new(top.into_handle(), capacity),
+    seen: Set.of([identity]),
+  }
+
+  descent.record_entries(descent.tree.top(), entries)
+  while descent.pending.pop() is some(next) {
+    descent.enter(next) catch reason {
+      descent.tree.folders[next.parent].files[next.name] = :unchecked(:unreadable(reason))
+    }
+  }
+
+  take descent.tree
+}
+
+fn Descent.enter(edit self, next: Pending) {
+  (handle, identity, entries) = @handles.in_folder(@tree, next.parent, parent => {
+    folder = disk.open_folder(parent, next.name)
+    (identity, entries) = (disk.identity_of(folder), disk.list(folder))
+    (folder, identity, entries)
+  })
+
+  // A folder that's mounted inside itself looks like a perfect copy, but it's the original.
+  if @seen.has(identity) {
+    @tree.folders[next.parent].files[next.name] = :unchecked(:seen_before)
+    return
+  }
+
+  @seen.add(identity)
+  id = @tree.add_folder(next.parent, next.name, identity)
+  @handles.keep(id, handle)
+  @move_trail(@tree.folders[next.parent].depth, next.name)
+  @record_entries(id, entries)
+}
+
+fn Descent.move_trail(edit self, parent_depth: Size, name: Str) {
+  for left in @trail.split_off(parent_depth) { @trail_counts.get_or_insert(left, 0) -= 1 }
+  @trail.push(name)
+  @trail_counts.increment(name)
+}
+
+fn Descent.record_entries(edit self, id: FolderId, entries: [disk.Entry]) {
+  var subfolders = List<Text>()
+  for entry in entries {
+    {
+      kind = if entry.kind is :unknown {
+        @handles.in_folder(@tree, id, folder => disk.kind_of(folder, entry.name))
+      } else {
+        entry.kind
+      }
+
+      if kind is :folder {
+        subfolders.push(entry.name)
+      } else {
+        @tree.folders[id].files[entry.name] = :found
+      }
+    } catch reason {
+      @tree.folders[id].files[entry.name] = :unchecked(:unreadable(reason))
+    }
+  }
+
+  // A name that's already on the trail probably leads to the next copy. Entering it last finishes
+  // each level while its folders are still open, and saves a trip back from the bottom for each.
+  subfolders.sort_by(name => (@trail_counts.get(name) else 0) > 0)
+  for _, name in reverse subfolders { @pending.push(Pending { parent: id, name }) }
+}

@@ -1,0 +1,106 @@
+import file_details
+import system { Disk, FakeDisk, Fs }
+import unix { FileControl, FileInfo }
+
+with Fs, Disk, FileInfo, FileControl = FakeDisk.new()
+
+fn descend_ship(capacity: Capacity = 8) -> Tree {
+  descend(io.Folder.open_to_read("ship"), capacity)
+}
+
+fn path_of(found: Tree, id: FolderId) -> Text {
+  parent = found.folders[id].parent else return "ship"
+  "{path_of(found, parent)}/{found.folders[id].name}"
+}
+
+fn paths_of(found: Tree) -> List<Text> {
+  var paths = List<Text>()
+  for id: FolderId, folder in found.folders {
+    for name, _ in folder.files { paths.push("{path_of(found, id)}/{name}") }
+  }
+
+  paths.sorted()
+}
+
+type Name = a | b | c
+
+test "every file is found, however few folders may stay open" (
+  folders: List<List<Name>>,
+  capacity: Capacity,
+) {
+  Fs.files["ship/file"] = []
+  for names in folders {
+    Fs.files["ship/{names.map(name => "{name}/").join("")}file"] = []
+  }
+
+  expect paths_of(descend_ship(capacity)) == Fs.files.keys().sorted()
+}
+
+test "a folder is reopened in several hops if its path is too long" {
+  name = "n".repeat(200)
+  var folder = io.Folder.open_or_create("ship")
+  for _ in 0..50 {
+    folder.make_folders(name, durable: false)
+    folder.make_folders("a", durable: false)
+    folder.save("a/hull", "", durable: false)
+    folder = folder.subfolder(name)
+  }
+
+  found = descend_ship(1)
+  expect found.folders.size == 101 and paths_of(found).size == 50
+  expect found.folders.all(each => each.files.all((_, file) => file is not :unchecked(_)))
+}
+
+test "running out of open files closes a folder and tries again" {
+  Fs.files["ship/a/b/c/hull"] = []
+  var found = descend_ship()
+  var open = Handles.new(io.Folder.open_to_read("ship").into_handle(), 8)
+  for id: FolderId, _ in found.folders {
+    open.in_folder(found, id, _ => {})
+  }
+
+  deepest = FolderId.at(found.folders, 3)
+  before = Fs.open_count()
+  FileInfo.read_folder.answer_next(:failed(:too_many))
+  expect open.in_folder(found, deepest, folder => disk.list(folder)).size == 1
+  expect Fs.open_count() == before - 1
+}
+
+test "a folder that was replaced isn't taken for the old one" {
+  Fs.files["ship/a/hull"] = []
+  found = descend_ship()
+  io.rename("ship/a", "ship/b")
+  io.make_folders("ship/a")
+
+  var open = Handles.new(io.Folder.open_to_read("ship").into_handle(), 8)
+  expect open.in_folder(found, FolderId.at(found.folders, 1), _ => {}) fails :changed
+}
+
+test "a link to a folder isn't followed" {
+  Fs.files["ship/hull"] = []
+  file_details.make_symlink(".", "ship/again")
+  expect paths_of(descend_ship()) == ["ship/again", "ship/hull"]
+}
+
+test "a folder that can't be read is recorded, and the descent goes on" {
+  for path in ["ship/a/hull", "ship/b/hull"] { Fs.files[path] = [] }
+  file_details.chmod("ship/a", 0)
+  found = descend_ship()
+  expect found.folders[0].files["a"] == :unchecked(:unreadable(:denied))
+  expect paths_of(found) == ["ship/a", "ship/b/hull"]
+}
+
+test "a folder that's mounted inside itself isn't entered" {
+  Fs.files["ship/mount/hull"] = []
+  top = io.Folder.open_to_read("ship")
+  stat = top.stat() else panic("it was just made")
+  for _ in 0..2 { Disk.stat_file.answer_next(:ok(stat)) }  // for the top, and then for the mount
+  found = descend(top, 8)
+  expect found.folders.size == 1 and found.folders[0].files["mount"] == :unchecked(:seen_before)
+}
+
+test "a listing that doesn't give kinds still leads into folders" {
+  Fs.files["ship/a/hull"] = []
+  FileInfo.read_folder.answer_next(:ok([unix.Entry { name: copy "a".bytes, kind: :unknown }]))
+  expect paths_of(descend_ship()) == ["ship/a/hull"]
+}

@@ -1,0 +1,45 @@
+// What the descent found, held in memory. A folder knows only its own name and its parent, so
+// nothing here grows with the length of a path.
+import system { FsError }
+
+pub type FolderId = index of Tree.folders
+
+// What tells a folder apart from every other, whatever it's called.
+pub data Identity { device: Int, inode: Int }
+
+// Names are spelled as `system.decode_file_name` gives them.
+pub data Folder {
+  parent: FolderId?,
+  name: Text,
+  depth: Size,
+  identity: Identity,
+  subfolders: Map<Text, FolderId> = Map(),
+  files: Map<Text, File> = Map(),
+}
+
+// Anything in a folder, apart from a subfolder that was entered.
+pub type File = found | unchecked(Problem)
+
+pub type Problem =
+  | unreadable(FsError)
+  | seen_before  // a folder that's also mounted at another place in the tree
+
+// The top is first, and each folder comes after its parent.
+pub data Tree { folders: List<Folder> }
+
+pub fn Tree.new(top: Identity) -> Tree {
+  Tree { folders: [Folder { parent: none, name: "", depth: 0, identity: top }] }
+}
+
+pub fn Tree.top(self) -> FolderId { FolderId.at(@folders, 0) }
+
+pub fn Tree.add_folder(edit self, parent: FolderId, name: Str, identity: Identity) -> FolderId {
+  @folders.push(Folder { parent, name, depth: @folders[parent].depth + 1, identity })
+  id = FolderId.at(@folders, @folders.size - 1)
+  @folders[parent].subfolders[name] = id
+  id
+}
+
+pub fn Tree.parent_of(self, id: FolderId) -> FolderId {
+  @folders[id].parent else panic("the top has no parent")
+}
