@@ -1,9 +1,10 @@
 // Descends the tree one folder at a time, with no recursion and no whole paths.
 import io
-import system { FsError, OpenFile }
+import system { FileKind }
+import ./catalog { Catalog }
 import ./disk
 import ./handles { Capacity, Handles }
-import ./tree { FolderId, Identity, Tree }
+import ./tree { File, FolderId, Identity, Tree }
 
 // A subfolder that has been listed in its parent, and not yet entered.
 type Pending { parent: FolderId, name: Text }
@@ -11,6 +12,7 @@ type Pending { parent: FolderId, name: Text }
 type Descent {
   tree: Tree,
   handles: Handles,
+  catalog: Catalog,
   pending: List<Pending> = [],
   seen: Set<Identity>,
   // The names from the top down to the folder that was entered last, and how often each is there.
@@ -28,6 +30,7 @@ pub fn descend(take top: io.Folder, capacity: Capacity) -> Tree {
   var descent = Descent {
     tree: Tree.new(identity),
     handles: Handles.new(top.into_handle(), capacity),
+    catalog: Catalog.new(),
     seen: Set.of([identity]),
   }
 
@@ -80,7 +83,8 @@ fn Descent.record_entries(edit self, id: FolderId, entries: [disk.Entry]) {
       if kind is :folder {
         subfolders.push(entry.name)
       } else {
-        @tree.folders[id].files[entry.name] = :found
+        file = @examine(id, entry.name, kind)
+        @tree.folders[id].files[entry.name] = file
       }
     } catch reason {
       @tree.folders[id].files[entry.name] = :unchecked(:unreadable(reason))
@@ -91,4 +95,15 @@ fn Descent.record_entries(edit self, id: FolderId, entries: [disk.Entry]) {
   // each level while its folders are still open, and saves a trip back from the bottom for each.
   subfolders.sort_by(name => (@trail_counts.get(name) else 0) > 0)
   for _, name in reverse subfolders { @pending.push(Pending { parent: id, name }) }
+}
+
+fn Descent.examine(edit self, id: FolderId, name: Str, kind: FileKind) -> File {
+  match kind {
+    :file => :compared(@catalog.identify_file(edit @tree, edit @handles, id, name))
+    :link => {
+      target = @handles.in_folder(@tree, id, folder => disk.link_target(folder, name))
+      :compared(@catalog.identify_link(edit @tree, target))
+    }
+    else => :unchecked(:special)
+  }
 }

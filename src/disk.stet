@@ -1,7 +1,7 @@
 // The system calls of the survey. Each starts from an open folder, and none follows a link.
 //
 // These use the ports and not `io.Folder`, which copies its whole path into all that it opens.
-import system { Disk, FileKind, FsError, OpenFile }
+import system { Disk, FileKind, FileTime, FsError, OpenFile }
 import unix { FileInfo }
 import ./tree { Identity }
 
@@ -38,4 +38,52 @@ pub fn kind_of(folder: OpenFile, name: Str) -> FileKind {
     :ok(metadata) => metadata.kind
     :failed(reason) => fail reason
   }
+}
+
+pub fn link_target(folder: OpenFile, name: Str) -> Text {
+  match FileInfo.read_link_in(folder, system.raw_name_bytes(name)) {
+    :ok(target) => system.decode_file_name(target)
+    :failed(reason) => fail reason
+  }
+}
+
+// This differs once a file has been written or replaced, even if its old time was put back.
+pub data Stamp { identity: Identity, size: Int, changed: FileTime }
+
+// An open regular file, with the stamp that it had when it was opened.
+pub type Source { handle: OpenFile, pub readonly stamp: Stamp }
+
+pub fn open_file(folder: OpenFile, name: Str) -> Source {
+  match take Disk.open(folder.entry(system.raw_name_bytes(name)), :read, :default) {
+    :ok(handle) => {
+      stamp = stamp_of(handle)
+      Source { handle, stamp }
+    }
+    :failed(reason) => fail reason
+  }
+}
+
+fn stamp_of(file: OpenFile) -> Stamp {
+  match FileInfo.stat_of(file) {
+    :ok(found) if found.kind is :file => Stamp {
+      identity: Identity { device: found.device, inode: found.inode },
+      size: found.size,
+      changed: found.changed,
+    }
+    :ok(_) => fail FsError.changed  // It was a regular file when it was listed.
+    :failed(reason) => fail reason
+  }
+}
+
+// Fills `buffer` from offset `at`, and returns how many bytes it read. Only the last piece is
+// short. Fails with :changed if the file is no longer as it was when it was opened.
+pub fn Source.read_piece(self, at: Size, edit buffer: [u8]) -> Size {
+  count = match Disk.read_at(@handle, at, edit buffer) {
+    :ok(read) => read
+    :failed(reason) => fail reason
+  }
+
+  if count != min(buffer.size, @stamp.size - at) { fail FsError.changed }
+  if count < buffer.size and stamp_of(@handle) != @stamp { fail FsError.changed }
+  count
 }

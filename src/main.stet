@@ -25,6 +25,6 @@ fn main() -> u8 {
   }
 
   files = tree.folders.sum(folder => folder.files.size)
-  Console.print("{tree.folders.size} folders, {files} files")
+  Console.print("{tree.folders.size} folders, {files} files, {tree.contents.size} distinct")
   0
 }

@@ -4,6 +4,11 @@ import system { FsError }
 
 pub type FolderId = index of Tree.folders
 
+// Two files have the same ContentId only if they were compared byte for byte, and were the same.
+pub type ContentId = index of Tree.contents
+
+pub type Content = bytes(size: Int) | link(target: Text)
+
 // What tells a folder apart from every other, whatever it's called.
 pub data Identity { device: Int, inode: Int }
 
@@ -18,14 +23,15 @@ pub data Folder {
 }
 
 // Anything in a folder, apart from a subfolder that was entered.
-pub type File = found | unchecked(Problem)
+pub type File = compared(ContentId) | unchecked(Problem)
 
 pub type Problem =
   | unreadable(FsError)
+  | special      // a pipe, a socket or a device, which has no bytes to compare
   | seen_before  // a folder that's also mounted at another place in the tree
 
 // The top is first, and each folder comes after its parent.
-pub data Tree { folders: List<Folder> }
+pub data Tree { folders: List<Folder>, contents: List<Content> = [] }
 
 pub fn Tree.new(top: Identity) -> Tree {
   Tree { folders: [Folder { parent: none, name: "", depth: 0, identity: top }] }
@@ -38,6 +44,11 @@ pub fn Tree.add_folder(edit self, parent: FolderId, name: Str, identity: Identit
   id = FolderId.at(@folders, @folders.size - 1)
   @folders[parent].subfolders[name] = id
   id
+}
+
+pub fn Tree.add_content(edit self, take content: Content) -> ContentId {
+  @contents.push(content)
+  ContentId.at(@contents, @contents.size - 1)
 }
 
 pub fn Tree.parent_of(self, id: FolderId) -> FolderId {

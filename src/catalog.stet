@@ -1,0 +1,104 @@
+// Gives each distinct content an id. A hash only suggests which earlier file a new one may equal.
+// The two are then compared byte for byte.
+import system { FsError }
+import xxh
+import ./disk { Source, Stamp }
+import ./handles { Handles }
+import ./tree { ContentId, FolderId, Tree }
+
+const piece_bytes = 1 << 16
+
+data Fingerprint { size: Int, hash: u64 }
+
+// The first file that was found with some content, which later files are compared with.
+type Original { folder: FolderId, name: Text, stamp: Stamp, content: ContentId }
+
+type Comparison = same | different | original_lost(FsError)
+
+pub type Catalog {
+  originals: Map<Fingerprint, List<Original>> = Map(),
+  links: Map<Text, ContentId> = Map(),
+  buffers: Buffers,
+}
+
+type Buffers { file: List<u8>, original: List<u8> }
+
+pub fn Catalog.new() -> Catalog {
+  buffer = List.filled(piece_bytes, u8(0))
+  Catalog { buffers: Buffers { file: buffer, original: buffer } }
+}
+
+pub fn Catalog.identify_link(edit self, edit tree: Tree, target: Str) -> ContentId {
+  @links.get_or_insert_by(target, () => tree.add_content(:link(target)))
+}
+
+// Fails if the file can't be read. If an earlier file turns out to have changed or gone, the tree
+// records that, so that it no longer counts as anything's copy.
+pub fn Catalog.identify_file(
+  edit self,
+  edit tree: Tree,
+  edit handles: Handles,
+  folder: FolderId,
+  name: Str,
+) -> ContentId {
+  file = handles.in_folder(tree, folder, open => disk.open_file(open, name))
+  edit candidates = @originals.get_or_insert(fingerprint_of(file, edit @buffers.file), [])
+  for at in reverse 0..candidates.size {
+    match compare(file, candidates[at], tree, edit handles, edit @buffers) {
+      :same => return candidates[at].content
+      :different => {}
+      :original_lost(reason) => {
+        lost = candidates.remove(at)
+        tree.folders[lost.folder].files[lost.name] = :unchecked(:unreadable(reason))
+      }
+    }
+  }
+
+  content = tree.add_content(:bytes(file.stamp.size))
+  candidates.push(Original { folder, name, stamp: file.stamp, content })
+  content
+}
+
+fn fingerprint_of(file: Source, edit buffer: [u8]) -> Fingerprint {
+  var hash = xxh.Xxh64.new(), at: Size = 0
+  loop {
+    count = file.read_piece(at, edit buffer)
+    hash.add(buffer[..count])
+    if count < buffer.size {
+      return Fingerprint { size: file.stamp.size, hash: hash.digest() }
+    }
+
+    at += count
+  }
+}
+
+// Fails only if `file` can't be read.
+fn compare(
+  file: Source,
+  original: Original,
+  tree: Tree,
+  edit handles: Handles,
+  edit buffers: Buffers,
+) -> Comparison {
+  other = handles.in_folder(
+    tree,
+    original.folder,
+    open => disk.open_file(open, original.name),
+  ) catch reason {
+    return :original_lost(reason)
+  }
+
+  if other.stamp != original.stamp { return :original_lost(:changed) }
+
+  var at: Size = 0
+  loop {
+    count = file.read_piece(at, edit buffers.file)
+    other_count = other.read_piece(at, edit buffers.original) catch reason {
+      return :original_lost(reason)
+    }
+
+    if buffers.file[..count] != buffers.original[..other_count] { return :different }
+    if count < buffers.file.size { return :same }
+    at += count
+  }
+}
