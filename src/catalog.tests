@@ -70,7 +70,7 @@ test "a file that ends before its size isn't compared" {
 test "an original that has changed no longer counts as a copy" {
   for name in ["a", "b"] { Fs.files["ship/{name}"] = copy "hull".bytes }
   top = io.Folder.open_to_read("ship").into_handle()
-  var found = Tree.new(disk.identity_of(top))
+  var found = Tree.new("ship", disk.identity_of(top))
   var open = Handles.new(top, 1), catalog = Catalog.new()
   first = catalog.identify_file(edit found, edit open, found.top(), "a")
 

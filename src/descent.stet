@@ -28,7 +28,7 @@ pub fn descend(take top: io.Folder, capacity: Capacity) -> Tree {
   }
 
   var descent = Descent {
-    tree: Tree.new(identity),
+    tree: Tree.new(disk.name_of(top.handle) else "", identity),
     handles: Handles.new(top.into_handle(), capacity),
     catalog: Catalog.new(),
     seen: Set.of([identity]),

@@ -23,6 +23,13 @@ pub fn identity_of(folder: OpenFile) -> Identity {
   }
 }
 
+// Returns a folder's own name, even if it was opened as "." or through a link. The system can't
+// tell without /proc, or if the folder's whole path is too long.
+pub fn name_of(folder: OpenFile) -> Text? {
+  :ok(path) = FileInfo.real_path_of(folder) else return none
+  path.cut_last('/').1
+}
+
 // Returns a folder's entries, sorted by name. A kind is :unknown if the listing doesn't give it.
 pub fn list(folder: OpenFile) -> List<Entry> {
   match FileInfo.read_folder(folder) {

@@ -6,6 +6,7 @@ import io
 import unix { Process }
 import ./descent
 import ./handles
+import ./nesting
 
 // Surveys a project that was copied into itself, and finds the work that's unique to each level.
 // It changes nothing.
@@ -26,5 +27,6 @@ fn main() -> u8 {
 
   files = tree.folders.sum(folder => folder.files.size)
   Console.print("{tree.folders.size} folders, {files} files, {tree.contents.size} distinct")
+  Console.print("{nesting.find_levels(tree).levels.size} levels")
   0
 }

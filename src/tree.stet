@@ -30,11 +30,11 @@ pub type Problem =
   | special      // a pipe, a socket or a device, which has no bytes to compare
   | seen_before  // a folder that's also mounted at another place in the tree
 
-// The top is first, and each folder comes after its parent.
+// The top is first, and each folder is followed at once by all the folders below it.
 pub data Tree { folders: List<Folder>, contents: List<Content> = [] }
 
-pub fn Tree.new(top: Identity) -> Tree {
-  Tree { folders: [Folder { parent: none, name: "", depth: 0, identity: top }] }
+pub fn Tree.new(name: Str, identity: Identity) -> Tree {
+  Tree { folders: [Folder { parent: none, name, depth: 0, identity }] }
 }
 
 pub fn Tree.top(self) -> FolderId { FolderId.at(@folders, 0) }
@@ -53,4 +53,11 @@ pub fn Tree.add_content(edit self, take content: Content) -> ContentId {
 
 pub fn Tree.parent_of(self, id: FolderId) -> FolderId {
   @folders[id].parent else panic("the top has no parent")
+}
+
+// Returns the folder that these names lead to, if there is one.
+pub fn Tree.follow(self, from: FolderId, names: [Str]) -> FolderId? {
+  var at = from
+  for name in names { at = try @folders[at].subfolders.get(name) }
+  at
 }

@@ -11,7 +11,7 @@ def files_of(level):
     }
 
 
-REPORT = "7999 folders, 6000 files, 5 distinct\n"
+REPORT = "7999 folders, 6000 files, 5 distinct\n2000 levels\n"
 
 with nest("backup/ship", 2000, files_of):
     expect(survey(), (0, REPORT, ""))

@@ -4,4 +4,4 @@ set -eu
 
 mkdir -p ship/art
 echo v1 > ship/hull.txt
-test "$("$PROGRAM" ship)" = "2 folders, 1 files, 1 distinct"
+test "$("$PROGRAM" ship | head -1)" = "2 folders, 1 files, 1 distinct"

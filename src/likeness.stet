@@ -1,0 +1,74 @@
+// Judges whether a folder looks like a copy of one above it, by laying one over the other.
+import ./tree { ContentId, FolderId, Tree }
+
+// Counts over the folders that are at the same path on both sides. A subfolder that only one side
+// has counts as one name, whatever its size, so the copies further in don't outweigh the project.
+pub data Overlap {
+  outer_names: Int = 0,
+  inner_names: Int = 0,
+  shared_names: Int = 0,
+  shared_files: Int = 0,     // the shared names that aren't folders
+  changed_files: Int = 0,    // of those, the ones that aren't known to be the same
+  identical_files: Int = 0,  // and the regular files that are the same, and aren't empty
+}
+
+pub fn overlap_of(tree: Tree, outer: FolderId, inner: FolderId) -> Overlap {
+  var overlap = Overlap {}, pairs: List<(FolderId, FolderId)> = [(outer, inner)]
+  while pairs.pop() is some((above_id, below_id)) {
+    (above, below) = (tree.folders[above_id], tree.folders[below_id])
+    for name, file in below.files {
+      twin = above.files.get(name) else continue
+      overlap.shared_names += 1
+      overlap.shared_files += 1
+      if file is :compared(content) and twin == file {
+        if has_bytes(tree, content) { overlap.identical_files += 1 }
+      } else {
+        overlap.changed_files += 1
+      }
+    }
+
+    var shared_folders = 0, inner_folders = below.subfolders.size
+    for name, subfolder in below.subfolders {
+      twin = above.subfolders.get(name) else continue
+      if twin == inner {
+        inner_folders -= 1  // This is where the next copy would be.
+      } else {
+        shared_folders += 1
+        pairs.push((twin, subfolder))
+      }
+    }
+
+    // The copy itself isn't held against it. Nor are its neighbors in a folder such as backups/.
+    outer_folders = if above_id != tree.parent_of(inner) {
+      above.subfolders.size
+    } else if above_id == outer {
+      above.subfolders.size - 1
+    } else {
+      shared_folders
+    }
+
+    overlap.shared_names += shared_folders
+    overlap.outer_names += above.files.size + outer_folders
+    overlap.inner_names += below.files.size + inner_folders
+  }
+
+  overlap
+}
+
+// Where the folder's name repeats, a copy may be cut short or be from a much smaller project.
+// Where it doesn't, the likeness has to be close, or a library with the same license would pass.
+pub fn Overlap.looks_like_copy(self, name_repeats: Bool) -> Bool {
+  // Folder names alone are never enough.
+  claim if result { @shared_files > 0 }
+
+  if @shared_files <= 0 { return false }
+  if name_repeats { return 2 * @shared_names >= min(@outer_names, @inner_names) }
+  2 * @shared_names > max(@outer_names, @inner_names)
+    and @identical_files > 0
+    and 2 * @identical_files >= @changed_files
+}
+
+// Empty files are all alike, and so are many links, so neither shows that anything was copied.
+fn has_bytes(tree: Tree, content: ContentId) -> Bool {
+  tree.contents[content] is :bytes(size) and size > 0
+}

@@ -1,0 +1,66 @@
+import ./samples { nested, tree_of }
+
+fn places(levels: [Level]) -> List<Text> {
+  levels.filter_map(level => "{level.route} in {try level.outer}")
+}
+
+fn copies(words: Str) -> List<Text> { places(find_levels(tree_of(words)).levels) }
+fn lookalikes(words: Str) -> List<Text> { places(find_levels(tree_of(words)).lookalikes) }
+
+const ship = "hull=steel engines=ion art/logo=comet"
+
+test "exact copies are found, whatever the route" {
+  route = each("ship", "backup", "backup/ship", "art/old/ship", "a/a")
+  expect copies(nested(route, [ship, ship, ship])) == ["{route} in 0", "{route} in 1"]
+}
+
+test "a repeated folder name alone proves nothing" {
+  expect copies("ship/ship/ship") == []
+  expect copies(nested("ship", ["hull=steel", "crew=ann", "menu=soup"])) == []
+  expect copies(nested("ship", ["hull=steel art", "keel=steel art", "mast=steel art"])) == []
+}
+
+test "the same file names with no bytes in common make only a lookalike" {
+  words = nested("ship", ["hull=a init=", "hull=b init=", "hull=c init="])
+  expect copies(words) == [] and lookalikes(words) == ["ship in 0"]
+}
+
+test "a level in which every file was edited still lines up" {
+  var levels: List<Str> = [ship, ship, ship, ship]
+  levels[each(0..4)] = "hull=paper engines=warp art/logo=star"
+  expect copies(nested("old/ship", levels)) == ["old/ship in 0", "old/ship in 1", "old/ship in 2"]
+}
+
+test "a copy that was cut short is a level, unless it has no files" {
+  expect copies(nested("old/ship", [ship, ship, "hull=steel"])).size == 2
+  expect copies(nested("old/ship", [ship, ship, "art"])).size == 1
+}
+
+test "a project may have grown a lot since its only copy" {
+  expect copies(nested("old/ship", ["{ship} a=1 b=2 c=3 d=4 e=5", ship])) == ["old/ship in 0"]
+}
+
+test "each copy may have a name of its own" {
+  words = "{ship} " + nested("may", ["", nested("april", [ship, "hull=tin engines=ion art"])])
+  expect copies(words) == ["may in 0", "april in 1"]
+}
+
+test "copies side by side are numbered before the copies in them" {
+  words = nested("old/a", [ship, nested("old/c", [ship, ship])]) + " " + nested("old/b", ["", ship])
+  expect copies(words) == ["old/a in 0", "old/b in 0", "old/c in 1"]
+}
+
+test "many backups beside a copy don't hide it" {
+  words =
+    [1, 2, 3, 4, 5, 6, 7, 8, 9].map(day => nested("old/day{day}", ["", "hull=steel old"])).join(" ")
+  expect copies("hull=steel {words}").size == 9
+}
+
+test "a folder that merely shares a file or two isn't a copy" {
+  expect copies("{ship} license=mit docs/license=mit") == []
+  library = nested("vendor/lib", [
+    "license=mit readme=a make=b src/c=c",
+    "license=mit readme=x make=y src/c=z",
+  ])
+  expect copies(library) == [] and lookalikes(library) == []
+}
