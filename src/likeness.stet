@@ -68,6 +68,20 @@ pub fn Overlap.looks_like_copy(self, name_repeats: Bool) -> Bool {
     and 2 * @identical_files >= @changed_files
 }
 
+// Returns what the files below `outer` hold, wherever they are, leaving out those below `inner`.
+pub fn contents_between(tree: Tree, outer: FolderId, inner: FolderId) -> Set<ContentId> {
+  var contents = Set<ContentId>(), folders: List<FolderId> = [outer]
+  while folders.pop() is some(id) {
+    if id == inner { continue }
+    for _, subfolder in tree.folders[id].subfolders { folders.push(subfolder) }
+    for _, file in tree.folders[id].files {
+      if file is :compared(content) and has_bytes(tree, content) { contents.add(content) }
+    }
+  }
+
+  contents
+}
+
 // Empty files are all alike, and so are many links, so neither shows that anything was copied.
 fn has_bytes(tree: Tree, content: ContentId) -> Bool {
   tree.contents[content] is :bytes(size) and size > 0

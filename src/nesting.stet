@@ -1,5 +1,5 @@
 // Finds the levels: the project, and each copy of it that's somewhere inside.
-import ./likeness { overlap_of }
+import ./likeness { contents_between, overlap_of }
 import ./tree { FolderId, Tree }
 
 // `route` is the path to the level from the top of level `outer`. Level 0 has neither.
@@ -12,7 +12,7 @@ pub data Nest {
   lookalikes: List<Level>,
 }
 
-// A folder that's laid out like the candidate `outer`, which is the nearest one above it.
+// A folder that may be a copy of the candidate `outer`, which is the nearest one above it.
 data Candidate { root: FolderId, outer: Size, generation: Size, route: Text, shares_bytes: Bool }
 
 pub fn find_levels(tree: Tree) -> Nest {
@@ -78,8 +78,16 @@ fn compare(tree: Tree, outer: FolderId, inner: FolderId, route: [Str]) -> Likene
   next = tree.follow(inner, route)
   name_repeats = next is not none or tree.folders[inner].name == tree.folders[outer].name
   overlap = overlap_of(tree, outer, inner)
-  if not overlap.looks_like_copy(name_repeats) { return :unlike }
-  if overlap.identical_files > 0 { :same_bytes } else { :same_layout }
+  if overlap.looks_like_copy(name_repeats) {
+    return if overlap.identical_files > 0 { :same_bytes } else { :same_layout }
+  }
+
+  // If the project was reorganized between two backups, the layouts differ. But the nest goes on
+  // below by the same route, and the files that were moved still have their bytes.
+  was_reorganized = next is some(innermost)
+    and overlap_of(tree, inner, innermost).looks_like_copy(true)
+    and contents_between(tree, outer, inner).has_any(contents_between(tree, inner, innermost))
+  if was_reorganized { :same_bytes } else { :unlike }
 }
 
 // Says which candidates are copies. One that shares bytes with its outer is. So is any other at

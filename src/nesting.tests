@@ -64,3 +64,13 @@ test "a folder that merely shares a file or two isn't a copy" {
   ])
   expect copies(library) == [] and lookalikes(library) == []
 }
+
+test "the nest is followed across a reorganization of the project" {
+  moved = "body/hull=steel drive/engines=ion"
+  expect copies(nested("old/ship", [moved, ship, ship])) == ["old/ship in 0", "old/ship in 1"]
+  expect copies(nested("old", [moved, moved, ship, ship])) == ["old in 0", "old in 1", "old in 2"]
+}
+
+test "a subfolder that was copied into itself isn't a copy of the project" {
+  expect copies("hull=steel art/logo=comet art/art/logo=comet") == []
+}
