@@ -6,7 +6,8 @@ import io
 import unix { Process }
 import ./descent
 import ./handles
-import ./nesting
+import ./report
+import ./survey { Survey }
 
 // Surveys a project that was copied into itself, and finds the work that's unique to each level.
 // It changes nothing.
@@ -20,13 +21,18 @@ fn handle_capacity() -> handles.Capacity {
 }
 
 fn main() -> u8 {
+  // The survey changes nothing.
+  claim never uses files except [files.read]
+
   options = cli.read<Options>("untangle") catch e { return cli.report(e) }
   tree = descent.descend(io.Folder.open_to_read(options.folder.path()), handle_capacity()) catch e {
     return io.report(2, "untangle: {e}")
   }
 
-  files = tree.folders.sum(folder => folder.files.size)
-  Console.print("{tree.folders.size} folders, {files} files, {tree.contents.size} distinct")
-  Console.print("{nesting.find_levels(tree).levels.size} levels")
-  0
+  found = Survey.of(tree)
+  io.with_stdout(print => print(report.report(found))) catch e {
+    return io.report(3, "untangle: the report is incomplete: {e}")
+  }
+
+  if found.is_complete() { 0 } else { 1 }
 }

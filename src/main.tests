@@ -1,14 +1,82 @@
 // These tests run the real main on a simulated machine.
-import server/scenarios { CommandResult, run_command }
+import server/scenarios { CommandResult, main_host, run_command, start_command }
+import ./samples { nested, put_ship }
 
-test "the folder is surveyed, or the reason is given" with scenarios {
-  scenarios.run(main, autostart: false, files: [("ship/hull", "v1"), ("ship/a/b", "v2")], () => {
-    expect run_command("ship")
-      == CommandResult { stdout: "2 folders, 2 files, 2 distinct\n1 levels\n" }
+fn with_ship(words: Str, scene: fn()) {
+  scenarios.run(main, autostart: false, () => {
+    main_host().edit_disk(disk => put_ship(edit disk, words))
+    scene()
+  })
+}
+
+const ship = "hull=steel parts/engines=ion"
+
+test "the report on a small nest" with scenarios {
+  old_hull = "hull=tin parts/engines=ion"
+  with_ship(nested("backup/ship", [ship, ship, old_hull, old_hull, ship]), () => {
+    expected = """
+      Found 10 files in 14 folders, 9 deep.
+      The project holds 4 nested copies of itself: 3 redundant, 1 to keep.
+
+      Nesting
+        level 0     the project itself
+        levels 1-4  backup/ship in the level before
+
+      Verdicts
+        level 0     keep       the project itself
+        level 1     redundant  but don't remove it: a kept level is inside
+        level 2     keep       has work that's nowhere higher up
+        levels 3-4  redundant  safe to remove, with all that's inside
+
+      """
+    expect run_command("ship") == CommandResult { stdout: expected }
+  })
+}
+
+test "a repeated name with no identical file is only a lookalike" with scenarios {
+  with_ship(nested("ship", ["notes=a", "notes=b"]), () => {
+    expected = """
+      Found 2 files in 2 folders, 1 deep.
+      No nested copy of this folder was found, so keep all of it.
+
+      Laid out like a copy, but with no identical file to prove it
+        level 0  ship
+
+      """
+    expect run_command("ship") == CommandResult { stdout: expected }
+  })
+}
+
+test "what can't be read keeps its level, and the exit code is 1" with scenarios {
+  path = each("parts", "parts/engines")
+  with_ship(nested("old", [ship, ship, ship]), () => {
+    main_host().edit_disk(disk => { disk.denied = ["ship/old/old/{path}"] })
+    result = run_command("ship")
+    expect result.exit_code == 1
+    expect result.stdout.contains("level 1  redundant  but don't remove it")
+    expect result.stdout.contains("level 2  keep       not all of it could be compared")
+    expect result.stdout.ends_with("Not compared\n  level 2  {path}: access is denied\n")
+  })
+}
+
+test "an empty folder" with scenarios {
+  with_ship("", () => expect run_command("ship").stdout.starts_with("Found 0 files in 1 folder, 0"))
+}
+
+test "a survey that can't start exits with 2" with scenarios {
+  with_ship(ship, () => {
     expect run_command("boat")
       == CommandResult { exit_code: 2, stderr: "untangle: \"boat\": no such file or folder\n" }
     expect run_command("ship/hull").exit_code == 2
     expect run_command("").exit_code == 2
     expect run_command("--help").stdout.contains("usage")
+  })
+}
+
+test "a reader that goes away ends the tool with 141" with scenarios {
+  with_ship(ship, () => {
+    process = start_command("ship")
+    process.close_output()
+    expect process.wait_for_exit(1m) == 141
   })
 }

@@ -11,7 +11,22 @@ def files_of(level):
     }
 
 
-REPORT = "7999 folders, 6000 files, 5 distinct\n2000 levels\n"
+REPORT = """\
+Found 6,000 files in 7,999 folders, 3,999 deep.
+The project holds 1,999 nested copies of itself: 1,997 redundant, 2 to keep.
+
+Nesting
+  level 0        the project itself
+  levels 1-1999  backup/ship in the level before
+
+Verdicts
+  level 0           keep       the project itself
+  levels 1-699      redundant  but don't remove it: a kept level is inside
+  level 700         keep       has work that's nowhere higher up
+  levels 701-1499   redundant  but don't remove it: a kept level is inside
+  level 1500        keep       has work that's nowhere higher up
+  levels 1501-1999  redundant  safe to remove, with all that's inside
+"""
 
 with nest("backup/ship", 2000, files_of):
     expect(survey(), (0, REPORT, ""))

@@ -1,7 +1,47 @@
 #!/bin/sh
-# Tests the output and exit codes of the built program, $PROGRAM. It runs in an empty folder.
+# Tries the built program, $PROGRAM, on what only a real disk has. It runs in an empty folder.
 set -eu
 
-mkdir -p ship/art
-echo v1 > ship/hull.txt
-test "$("$PROGRAM" ship | head -1)" = "2 folders, 1 files, 1 distinct"
+# Runs a command, saves what it prints in the files out and err, and checks its exit code.
+expect_exit() {
+  expected_code=$1
+  shift
+  code=0
+  "$@" > out 2> err || code=$?
+  if [ "$code" != "$expected_code" ]; then
+    echo "$*: expected exit code $expected_code, but got $code: $(cat out err)"
+    exit 1
+  fi
+}
+
+expect_text() {
+  grep -qF -- "$2" "$1" || { echo "expected '$2' in $1, but got: $(cat "$1")"; exit 1; }
+}
+
+# Links to the folder above and to the root aren't followed, and a name needn't be UTF-8.
+mkdir -p ship/backup
+echo steel > ship/hull.txt
+echo odd > "ship/$(printf 'a\377\nb')"
+ln -s .. ship/up
+ln -s / ship/root
+cp -a ship copy
+mv copy ship/backup/ship
+expect_exit 0 "$PROGRAM" ship
+expect_text out 'Found 8 files in 4 folders, 3 deep.'
+expect_text out 'level 1  redundant  safe to remove'
+
+# The answer is the same however the folder is named.
+mv out first
+ln -s ship alias
+expect_exit 0 "$PROGRAM" alias
+diff first out
+(cd ship && "$PROGRAM" .) | diff first -
+
+# A pipe isn't opened, which would wait forever.
+mkfifo "ship/backup/ship/$(printf 'pipe\033')"
+expect_exit 1 "$PROGRAM" ship
+expect_text out 'level 1  keep  not all of it could be compared'
+expect_text out "level 1  pipe\\x1b: it's a pipe, a socket or a device"
+
+expect_exit 2 "$PROGRAM" missing
+expect_text err 'no such file or folder'

@@ -1,0 +1,109 @@
+// Writes the survey out for a person to read.
+import unicode
+import ./survey { Survey }
+import ./tree { Problem }
+import ./wording { counted, shown }
+
+pub fn report(survey: Survey) -> Text {
+  var text = summary(survey)
+  if survey.nest.levels.size > 1 {
+    text += section("Nesting", by_level(survey, number => [whereabouts(survey, number)]))
+    text += section("Verdicts", by_level(survey, number => verdict_cells(survey, number)))
+  }
+
+  text += section(
+    "Laid out like a copy, but with no identical file to prove it",
+    lookalikes(survey),
+  )
+  text + section("Not compared", problems(survey))
+}
+
+fn summary(survey: Survey) -> Text {
+  folders = survey.tree.folders
+  files = counted(folders.sum(folder => folder.files.size), "file", "files")
+  deepest = folders.max_by(folder => folder.depth) else panic("a tree has a top")
+  size = "Found {files} in {counted(folders.size, "folder", "folders")}, "
+    + "{deepest.depth.with_commas()} deep.\n"
+
+  copies = survey.nest.levels.size - 1
+  if copies == 0 {
+    return size + "No nested copy of this folder was found, so keep all of it.\n"
+  }
+
+  redundant = survey.verdicts.count(verdict => verdict is :redundant)
+  size
+    + "The project holds {counted(copies, "nested copy", "nested copies")} of itself: "
+    + "{redundant.with_commas()} redundant, {(copies - redundant).with_commas()} to keep.\n"
+}
+
+// A section with no rows is left out.
+fn section(title: Str, rows: [List<Text>]) -> Text {
+  if rows.is_empty() { return "" }
+  var text = "\n{title}\n"
+  for line in unicode.format_table(rows, []).lines() { text.add("  {line}\n") }
+  text
+}
+
+// Makes one row of each run of levels whose cells are the same.
+fn by_level(survey: Survey, cells_of: fn(Size) -> List<Text>) -> List<List<Text>> {
+  cells = List.filled_by(survey.nest.levels.size, number => cells_of(number))
+  var rows = List<List<Text>>(), run = List<Size>()
+  for number, row in cells {
+    run.push(number)
+    if cells.get(number + 1) is some(next) and next == row { continue }
+    rows.push([wording.levels(run)] + row)
+    run.clear()
+  }
+
+  rows
+}
+
+fn whereabouts(survey: Survey, number: Size) -> Text {
+  level = survey.nest.levels[number]
+  outer = level.outer else return "the project itself"
+  "{shown(level.route)} in {if outer == number - 1 { "the level before" } else { "level {outer}" }}"
+}
+
+fn verdict_cells(survey: Survey, number: Size) -> List<Text> {
+  match survey.verdicts[number] {
+    :redundant if survey.is_removable[number] => [
+      "redundant",
+      "safe to remove, with all that's inside",
+    ]
+    :redundant => ["redundant", "but don't remove it: a kept level is inside"]
+    :kept if number == 0 => ["keep", "the project itself"]
+    :kept if survey.files[number].any(own => own.file is :unchecked(_)) => [
+      "keep",
+      "not all of it could be compared",
+    ]
+    :kept => ["keep", "has work that's nowhere higher up"]
+  }
+}
+
+fn lookalikes(survey: Survey) -> List<List<Text>> {
+  survey.nest.lookalikes.map(each => {
+    outer = each.outer else panic("a lookalike is inside a level")
+    ["level {outer}", shown(each.route)]
+  })
+}
+
+fn problems(survey: Survey) -> List<List<Text>> {
+  var rows = List<List<Text>>()
+  for number, files in survey.files {
+    for own in files {
+      :unchecked(problem) = own.file else continue
+      rows.push(["level {number}", "{shown(survey.paths.text(own.path))}: {explain(problem)}"])
+    }
+  }
+
+  rows
+}
+
+fn explain(problem: Problem) -> Text {
+  match problem {
+    :unreadable(:changed) => "it changed during the survey"
+    :unreadable(reason) => "{reason}"
+    :special => "it's a pipe, a socket or a device"
+    :seen_before => "it's another of these folders, mounted a second time"
+  }
+}
