@@ -28,8 +28,43 @@ test "the report on a small nest" with scenarios {
         level 2     keep       has work that's nowhere higher up
         levels 3-4  redundant  safe to remove, with all that's inside
 
+      Work with no copy higher up
+        level 2  also lower down  hull
+
+      Versions of hull
+        5 bytes  kept in level 0  found in levels 0-1, 4
+        3 bytes  kept in level 2  found in levels 2-3
+
+      1 file has no version but the one in level 0.
+
       """
     expect run_command("ship") == CommandResult { stdout: expected }
+  })
+}
+
+test "files that were added, deleted and renamed" with scenarios {
+  levels: List<Str> = [
+    "keel=oak new=fresh body=steel",
+    "keel=oak hull=steel",
+    "keel=oak hull=steel lost=diary",
+  ]
+
+  with_ship(nested("old", levels), () => {
+    expected = """
+      Work with no copy higher up
+        level 0  only here  new
+        level 2  only here  lost
+
+      Versions of hull
+        5 bytes  kept in level 0 as body  found in levels 1-2
+
+      Versions of lost
+        5 bytes  kept in level 2  found in level 2
+
+      3 files have no version but the one in level 0.
+
+      """
+    expect run_command("ship").stdout.ends_with(expected)
   })
 }
 

@@ -1,7 +1,8 @@
 // Writes the survey out for a person to read.
 import unicode
 import ./survey { Survey }
-import ./tree { Problem }
+import ./tree { Content, ContentId, Problem }
+import ./versions { History, Home }
 import ./wording { counted, shown }
 
 pub fn report(survey: Survey) -> Text {
@@ -9,6 +10,10 @@ pub fn report(survey: Survey) -> Text {
   if survey.nest.levels.size > 1 {
     text += section("Nesting", by_level(survey, number => [whereabouts(survey, number)]))
     text += section("Verdicts", by_level(survey, number => verdict_cells(survey, number)))
+
+    homes = versions.homes_of(survey)
+    text += section("Work with no copy higher up", unique_work(survey, homes))
+    text += version_sections(survey, versions.histories_of(survey, homes))
   }
 
   text += section(
@@ -77,6 +82,66 @@ fn verdict_cells(survey: Survey, number: Size) -> List<Text> {
       "not all of it could be compared",
     ]
     :kept => ["keep", "has work that's nowhere higher up"]
+  }
+}
+
+fn unique_work(survey: Survey, homes: Map<ContentId, Home>) -> List<List<Text>> {
+  var rows = List<List<Text>>()
+  for number, files in survey.files {
+    var found = List<(Text, Str)>()
+    for own in files {
+      :compared(content) = own.file else continue
+      home = homes[content]
+
+      // All of level 0 has no copy higher up, so only what no backup has is worth a line.
+      if home.place.level != number or (number == 0 and home.is_in_other_levels) { continue }
+      extent: Str = if home.is_in_other_levels { "also lower down" } else { "only here" }
+      found.push((shown(survey.paths.text(own.path)), extent))
+    }
+
+    for (path, extent) in found.sorted() { rows.push(["level {number}", extent, path]) }
+  }
+
+  rows
+}
+
+fn version_sections(survey: Survey, histories: [History]) -> Text {
+  var sections = List<(Text, List<List<Text>>)>()
+  for history in histories {
+    if history.differs() {
+      sections.push((shown(survey.paths.text(history.path)), version_rows(survey, history)))
+    }
+  }
+
+  var text = ""
+  for (path, rows) in sections.sorted() { text += section("Versions of {path}", rows) }
+
+  same = histories.size - sections.size
+  if same == 0 { return text }
+  text + "\n{counted(same, "file has", "files have")} no version but the one in level 0.\n"
+}
+
+fn version_rows(survey: Survey, history: History) -> List<List<Text>> {
+  history.versions.map(version => {
+    kept = version.kept
+    renamed = if kept.path == history.path {
+      ""
+    } else {
+      " as {shown(survey.paths.text(kept.path))}"
+    }
+
+    [
+      describe(survey.tree.contents[version.content]),
+      "kept in level {kept.level}{renamed}",
+      "found in {wording.levels(version.levels)}",
+    ]
+  })
+}
+
+fn describe(content: Content) -> Text {
+  match content {
+    :bytes(size) => counted(size, "byte", "bytes")
+    :link(target) => "link to {shown(target)}"
   }
 }
 

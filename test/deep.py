@@ -26,6 +26,20 @@ Verdicts
   levels 701-1499   redundant  but don't remove it: a kept level is inside
   level 1500        keep       has work that's nowhere higher up
   levels 1501-1999  redundant  safe to remove, with all that's inside
+
+Work with no copy higher up
+  level 700   also lower down  hull.txt
+  level 1500  only here        parts/engines.txt
+
+Versions of hull.txt
+  13 bytes  kept in level 0    found in levels 0-699
+  13 bytes  kept in level 700  found in levels 700-1999
+
+Versions of parts/engines.txt
+  9 bytes   kept in level 0     found in levels 0-1499, 1501-1999
+  10 bytes  kept in level 1500  found in level 1500
+
+1 file has no version but the one in level 0.
 """
 
 with nest("backup/ship", 2000, files_of):

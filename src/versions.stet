@@ -1,0 +1,50 @@
+// Follows each file through the levels: its distinct versions, and where each of them is kept.
+import ./survey { PathId, Survey }
+import ./tree { ContentId }
+
+pub data Place { level: Size, path: PathId }
+
+// The highest file that has some content. Its level is always kept.
+pub data Home { place: Place, is_in_other_levels: Bool = false }
+
+// `levels` have this content at the history's path, and `kept` is a copy that isn't redundant.
+pub data Version { content: ContentId, levels: List<Size>, kept: Place }
+
+// The versions are in the order of the highest level that has each.
+pub data History { path: PathId, versions: List<Version> }
+
+pub fn homes_of(survey: Survey) -> Map<ContentId, Home> {
+  var homes = Map<ContentId, Home>()
+  for level, files in survey.files {
+    for own in files {
+      :compared(content) = own.file else continue
+      edit home = homes.get_or_insert(content, Home { place: Place { level, path: own.path } })
+      if home.place.level != level { home.is_in_other_levels = true }
+    }
+  }
+
+  homes
+}
+
+pub fn histories_of(survey: Survey, homes: Map<ContentId, Home>) -> List<History> {
+  var holders = Map<PathId, Map<ContentId, List<Size>>>()
+  for level, files in survey.files {
+    for own in files {
+      :compared(content) = own.file else continue
+      holders.get_or_insert(own.path, Map()).get_or_insert(content, []).push(level)
+    }
+  }
+
+  holders.map((path, by_content) => History {
+    path,
+    versions: by_content.map((content, levels) => {
+      // If the highest level with this version is redundant, it's kept under another name.
+      highest = Place { level: levels[0], path }
+      kept = if survey.verdicts[highest.level] is :kept { highest } else { homes[content].place }
+      Version { content, levels, kept }
+    }),
+  })
+}
+
+// Whether there's more to say than that the project has this file.
+pub fn History.differs(self) -> Bool { @versions.size > 1 or @versions[0].levels[0] != 0 }
