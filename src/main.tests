@@ -1,5 +1,6 @@
 // These tests run the real main on a simulated machine.
-import server/scenarios { CommandResult, main_host, run_command, start_command }
+import sim
+import server/scenarios { CommandResult, main_host, run_command, start_command, write_file }
 import ./samples { nested, put_ship }
 
 fn with_ship(words: Str, scene: fn()) {
@@ -113,5 +114,28 @@ test "a reader that goes away ends the tool with 141" with scenarios {
     process = start_command("ship")
     process.close_output()
     expect process.wait_for_exit(1m) == 141
+  })
+}
+
+test "a file that's overwritten between its two readings isn't taken for a copy" with scenarios {
+  with_ship(nested("old", [ship, ship]), () => {
+    // The survey is paused at each of its file operations in turn, and the top's hull is replaced.
+    var outcomes = List<(Int, Bool)>()
+    for operation in 1..1000 {
+      write_file("ship/hull", "steel")
+      (result, overwritten) = sim.pause_at_file_operation(
+        operation,
+        1m,
+        () => run_command("ship"),
+        _ => write_file("ship/hull", "cardboard"),
+      )
+
+      outcomes.push((result.exit_code, result.stdout.contains("level 1  redundant")))
+      if overwritten is none { break }
+    }
+
+    // First it sees the new hull, then it notices the change, and last it has already compared.
+    outcomes.dedup()
+    expect outcomes == [(0, false), (1, false), (0, true)]
   })
 }
