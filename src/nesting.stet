@@ -46,6 +46,7 @@ fn find_candidates(tree: Tree) -> List<Candidate> {
     Candidate { root: tree.top(), outer: 0, generation: 0, route: "", shares_bytes: false },
   ]
   var enclosing = SideTable<FolderId, Size>.filled(tree.folders, 0)
+  is_worth_comparing = find_repeated_file_names(tree)
   var trail = List<Str>()  // the names from the top down to the folder
 
   for id: FolderId, folder in tree.folders {
@@ -55,6 +56,8 @@ fn find_candidates(tree: Tree) -> List<Candidate> {
 
     outer = enclosing[parent]
     enclosing[id] = outer
+    if not is_worth_comparing[id] { continue }
+
     outer_root = candidates[outer].root
     route = trail[tree.folders[outer_root].depth..]
     shares_bytes = match compare(tree, outer_root, id, route) {
@@ -69,6 +72,23 @@ fn find_candidates(tree: Tree) -> List<Candidate> {
   }
 
   candidates
+}
+
+// Says for each folder whether some file below it has a name that another file has too. A copy
+// needs that, and comparing every folder of a deep chain that has none would take very long.
+fn find_repeated_file_names(tree: Tree) -> SideTable<FolderId, Bool> {
+  var counts = Map<Text, Int>()
+  for folder in tree.folders {
+    for name, _ in folder.files { counts.increment(name) }
+  }
+
+  var has_one = SideTable<FolderId, Bool>.filled(tree.folders, false)
+  for id: FolderId, folder in reverse tree.folders {
+    if folder.files.any((name, _) => counts[name] > 1) { has_one[id] = true }
+    if has_one[id] and folder.parent is some(parent) { has_one[parent] = true }
+  }
+
+  has_one
 }
 
 type Likeness = unlike | same_layout | same_bytes

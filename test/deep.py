@@ -42,9 +42,18 @@ Versions of parts/engines.txt
 1 file has no version but the one in level 0.
 """
 
+NO_NEST = """\
+Found 20,000 files in 20,000 folders, 19,999 deep.
+No nested copy of this folder was found, so keep all of it.
+"""
+
 with nest("backup/ship", 2000, files_of):
     expect(survey(), (0, REPORT, ""))
     # The survey needs 4 open files and the standard streams 3. A test build's runtime takes 2 more.
     expect(survey(open_files=9), (0, REPORT, ""))
     # Most of the limit is used up before it starts. The runtime then prints a line of advice.
     expect(survey(open_files=64, inherited=55)[:2], (0, REPORT))
+
+# A name that repeats 20,000 times, with unrelated files all the way down, is no nest.
+with nest("ship", 20000, lambda level: {f"log{level}": f"day {level}"}):
+    expect(survey(open_files=16), (0, NO_NEST, ""))
