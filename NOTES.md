@@ -12,3 +12,15 @@
 4. A repeated folder name alone never proves a nested copy.
 5. Neither the length of a path nor a small limit on open files stops the descent.
 6. The survey changes nothing, and never follows a link out of the project.
+
+## Other rules
+- A folder is laid out like the level around it if they share a file's path, and enough of their names match. If the folder's name or route repeats, that's half of the smaller side's names. If not, it's most of the larger side's, and a third of the shared files must be identical.
+- Such a folder is a copy if a nonempty file is identical at the same path, if another copy has that proof at the same route, or if a copy is inside it.
+- A folder with another layout is a copy only if it shares a file's bytes with the level around it, and is laid out like the folder at the same route inside it. That happens when a project is reorganized between backups.
+- A folder that isn't taken for a copy is part of the level around it. So are the folders on the way to a copy, such as backup/.
+- Copies may have different names, and may be side by side. They're numbered by generation, and "higher up" means a lower number.
+- Level 0 is always kept. Its files are listed as unique work only if no other level has them.
+- Only contents are compared. Times, modes, owners, extended attributes and empty folders don't keep a level, and any empty file is a copy of any other.
+- A symbolic link is compared by the text of its target, and only with other links. FOLDER itself may be a link.
+- A pipe, a socket, a device, a file that changed while it was being compared, and a folder that's mounted in the tree a second time aren't compared. Each keeps its level, and makes the exit code 1.
+- In names, control characters and bytes that aren't UTF-8 are printed as `\x0a`, and a backslash as `\\`.
