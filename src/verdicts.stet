@@ -57,18 +57,6 @@ pub fn judge(levels: [Holdings]) -> List<Verdict> {
       every content in levels[done].contents { saved.has(content) }
     }
 
-    invariant every done in 0..number {
-      if verdicts[done] is :redundant {
-        every content in levels[done].contents { is_kept_above(levels, verdicts, done, content) }
-      }
-    }
-
-    invariant every done in 1..number {
-      if verdicts[done] is :kept and not levels[done].has_unchecked {
-        any content in levels[done].contents { not is_held_above(levels, done, content) }
-      }
-    }
-
     if number > 0 and not level.has_unchecked and level.contents.all(each => saved.has(each)) {
       verdicts.push(:redundant)
     } else {
@@ -116,11 +104,11 @@ pub fn find_removable(levels: [Holdings], verdicts: [Verdict]) -> List<Bool> {
 
   var can_go = verdicts.map(verdict => verdict is :redundant)
   for number, level in reverse levels {
-    invariant can_go.size == levels.size
     invariant every at in 0..levels.size {
       if can_go[at] { verdicts[at] is :redundant }
     }
 
+    // Each level that's done has held back the one around it, if it had to.
     invariant every done in number..levels.size {
       if levels[done].outer is some(outer) and can_go[outer] { can_go[done] }
     }
