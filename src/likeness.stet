@@ -12,9 +12,11 @@ pub data Overlap {
   identical_files: Int = 0,  // and the regular files that are the same, and aren't empty
 }
 
-pub fn overlap_of(tree: Tree, outer: FolderId, inner: FolderId) -> Overlap {
-  var overlap = Overlap {}, pairs: List<(FolderId, FolderId)> = [(outer, inner)]
-  while pairs.pop() is some((above_id, below_id)) {
+// `route` leads from `outer` down to `inner`.
+pub fn overlap_of(tree: Tree, outer: FolderId, inner: FolderId, route: [Str]) -> Overlap {
+  // Each pair of folders comes with the rest of the route, which is empty once it has been left.
+  var overlap = Overlap {}, pairs: List<(FolderId, FolderId, [Str])> = [(outer, inner, route)]
+  while pairs.pop() is some((above_id, below_id, rest)) {
     (above, below) = (tree.folders[above_id], tree.folders[below_id])
     for name, file in below.files {
       twin = above.files.get(name) else continue
@@ -27,6 +29,7 @@ pub fn overlap_of(tree: Tree, outer: FolderId, inner: FolderId) -> Overlap {
       }
     }
 
+    way_in = rest.first()
     var shared_folders = 0, inner_folders = below.subfolders.size
     for name, subfolder in below.subfolders {
       twin = above.subfolders.get(name) else continue
@@ -34,17 +37,18 @@ pub fn overlap_of(tree: Tree, outer: FolderId, inner: FolderId) -> Overlap {
         inner_folders -= 1  // This is where the next copy would be.
       } else {
         shared_folders += 1
-        pairs.push((twin, subfolder))
+        pairs.push((twin, subfolder, if way_in == name[..] { rest[1..] } else { [] }))
       }
     }
 
-    // The copy itself isn't held against it. Nor are its neighbors in a folder such as backups/.
-    outer_folders = if above_id != tree.parent_of(inner) {
-      above.subfolders.size
-    } else if above_id == outer {
+    // The copy and the folders on the way to it aren't held against it. Nor are its neighbors in a
+    // folder such as backups/.
+    outer_folders = if rest.size == 1 and above_id != outer {
+      shared_folders
+    } else if way_in is some(name) and (rest.size == 1 or not below.subfolders.has(name)) {
       above.subfolders.size - 1
     } else {
-      shared_folders
+      above.subfolders.size
     }
 
     overlap.shared_names += shared_folders

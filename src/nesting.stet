@@ -97,7 +97,7 @@ type Likeness = unlike | same_layout | same_bytes
 fn compare(tree: Tree, outer: FolderId, inner: FolderId, route: [Str]) -> Likeness {
   next = tree.follow(inner, route)
   name_repeats = next is not none or tree.folders[inner].name == tree.folders[outer].name
-  overlap = overlap_of(tree, outer, inner)
+  overlap = overlap_of(tree, outer, inner, route)
   if overlap.looks_like_copy(name_repeats) {
     return if overlap.identical_files > 0 { :same_bytes } else { :same_layout }
   }
@@ -105,7 +105,7 @@ fn compare(tree: Tree, outer: FolderId, inner: FolderId, route: [Str]) -> Likene
   // If the project was reorganized between two backups, the layouts differ. But the nest goes on
   // below by the same route, and the files that were moved still have their bytes.
   was_reorganized = next is some(innermost)
-    and overlap_of(tree, inner, innermost).looks_like_copy(true)
+    and overlap_of(tree, inner, innermost, route).looks_like_copy(true)
     and contents_between(tree, outer, inner).has_any(contents_between(tree, inner, innermost))
   if was_reorganized { :same_bytes } else { :unlike }
 }

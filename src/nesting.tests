@@ -74,3 +74,9 @@ test "the nest is followed across a reorganization of the project" {
 test "a subfolder that was copied into itself isn't a copy of the project" {
   expect copies("hull=steel art/logo=comet art/art/logo=comet") == []
 }
+
+test "the folder on the way to a copy doesn't count against it" {
+  smaller = "readme=hello parts/list=bolts"
+  words = nested("ship/old", ["{smaller} hull=steel parts/engines=tin", smaller])
+  expect copies(words) == ["ship/old in 0"]
+}
