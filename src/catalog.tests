@@ -11,6 +11,11 @@ fn files_of_ship() -> Map<Text, File> {
   descent.descend(io.Folder.open_to_read("ship"), 1).folders[0].files
 }
 
+fn fingerprint_in_ship(name: Str) -> Fingerprint {
+  var buffer = List.filled(piece_bytes, u8(0))
+  fingerprint_of(disk.open_file(io.Folder.open_to_read("ship").handle, name), edit buffer)
+}
+
 // Sizes on both sides of where a piece ends.
 table Length | bytes: Int {
   empty      | 0
@@ -40,6 +45,36 @@ test "files with the same size and hash are still told apart" {
   }
 
   files = files_of_ship()
+  expect files["a"] != files["b"] and files["a"] == files["c"] and files["b"] == files["d"]
+}
+
+// Returns zeros, but for a change in the 40 bytes from `at` that leaves their hash as it was.
+// XXH64 multiplies each word by a prime, so a word that holds the prime's inverse, with the right
+// sign, flips just one bit of its state. The top bit of the word 32 bytes on flips that back.
+fn twin_of_zeros(size: Size, at: Size) -> List<u8> {
+  inverse: u32 = 0x168d4baf
+  zeros = List.filled(size, u8(0))
+  for word in [inverse, 0 -% inverse] {
+    var twin = copy zeros
+    for offset, byte in word.le_bytes() { twin[at + 4 + offset] = byte }
+    twin[at + 39] = 0x80
+    if xxh.xxh64(twin) == xxh.xxh64(zeros) { return twin }
+  }
+
+  panic("one of the two signs always fits")
+}
+
+test "long files with the same hash are told apart, wherever they differ" {
+  size = 3 * piece_bytes + each(0, 64)
+  at = each(0, piece_bytes - 64, piece_bytes, 2 * piece_bytes + 4096, size - 64)
+  (zeros, twin) = (List.filled(size, u8(0)), twin_of_zeros(size, at))
+  for (name, bytes) in [("a", zeros), ("b", twin), ("c", zeros), ("d", twin)] {
+    Fs.files["ship/{name}"] = bytes
+  }
+
+  expect fingerprint_in_ship("a") == fingerprint_in_ship("b")
+  files = files_of_ship()
+  expect files.all((_, file) => file is :compared(_))
   expect files["a"] != files["b"] and files["a"] == files["c"] and files["b"] == files["d"]
 }
 
