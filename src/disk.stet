@@ -85,12 +85,23 @@ fn stamp_of(file: OpenFile) -> Stamp {
 // Fills `buffer` from offset `at`, and returns how many bytes it read. Only the last piece is
 // short. Fails with :changed if the file is no longer as it was when it was opened.
 pub fn Source.read_piece(self, at: Size, edit buffer: [u8]) -> Size {
+  claim if succeeds { result == min(buffer.size, @stamp.size - at) }
+
+  // The file still had its stamp after the piece was read.
+  claim if succeeds {
+    after Disk.read_at(_, _, _) returned _ {
+      any stamp_of(file) returned stamp { file.id() == @handle.id() and stamp == @stamp }
+    }
+  }
+
   count = match Disk.read_at(@handle, at, edit buffer) {
     :ok(read) => read
     :failed(reason) => fail reason
   }
 
   if count != min(buffer.size, @stamp.size - at) { fail FsError.changed }
-  if count < buffer.size and stamp_of(@handle) != @stamp { fail FsError.changed }
+
+  // Any piece may be the caller's last, since a comparison stops at the first difference.
+  if stamp_of(@handle) != @stamp { fail FsError.changed }
   count
 }

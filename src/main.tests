@@ -139,3 +139,40 @@ test "a file that's overwritten between its two readings isn't taken for a copy"
     expect outcomes == [(0, false), (1, false), (0, true)]
   })
 }
+
+type Edit = first_byte | last_byte | longer | shorter
+
+fn edited(text: Str, how: Edit) -> Text {
+  match how {
+    :first_byte => "!{text[1..]}"
+    :last_byte => "{text[..text.size - 1]}!"
+    :longer => "{text}!"
+    :shorter => text[1..]
+  }
+}
+
+test "a file that's written to while it's being read is reported" with scenarios {
+  hull = "steel".repeat(each(1, 20_000))  // The long one is read in two pieces.
+  (level, how) = (each(0, 1), each(Edit.all))
+  path = "ship/{"old/".repeat(level)}hull"
+  with_ship(nested("old", ["a=1 b=2 hull={hull}", "a=1 b=2 hull={hull}"]), () => {
+    var outcomes = List<(Int, Bool)>()
+    for operation in 1..1000 {
+      write_file(path, hull)
+      (result, written) = sim.pause_at_file_operation(
+        operation,
+        1m,
+        () => run_command("ship"),
+        _ => write_file(path, edited(hull, how)),
+      )
+
+      expect (result.exit_code == 1)
+        == result.stdout.ends_with("level {level}  hull: it changed during the survey\n")
+      outcomes.push((result.exit_code, result.stdout.contains("level 1  redundant")))
+      if written is none { break }
+    }
+
+    outcomes.dedup()
+    expect outcomes == [(0, false), (1, false), (0, true)]
+  })
+}
