@@ -41,6 +41,12 @@ pub fn Catalog.identify_file(
   folder: FolderId,
   name: Str,
 ) -> ContentId {
+  // An id is either new, or that of a file which this one was compared with and found to equal.
+  claim if succeeds {
+    Int(result) == (old tree).contents.size
+      or any compare(original: earlier) returned :same { earlier.content == result }
+  }
+
   file = handles.in_folder(tree, folder, open => disk.open_file(open, name))
   edit candidates = @originals.get_or_insert(fingerprint_of(file, edit @buffers.file), [])
   for at in reverse 0..candidates.size {
@@ -80,6 +86,21 @@ fn compare(
   edit handles: Handles,
   edit buffers: Buffers,
 ) -> Comparison {
+  require buffers.file.size == buffers.original.size
+
+  // Two files are called the same exactly when all of their bytes are, however long they are.
+  claim every ours: List<u8> {
+    every theirs: List<u8> {
+      if succeeds and disk.holds(file.stamp, ours) and disk.holds(original.stamp, theirs) {
+        match result {
+          :same => ours == theirs
+          :different => ours != theirs
+          :original_lost(_) => true
+        }
+      }
+    }
+  }
+
   other = handles.in_folder(
     tree,
     original.folder,
@@ -92,6 +113,14 @@ fn compare(
 
   var at: Size = 0
   loop {
+    invariant every ours: List<u8> {
+      every theirs: List<u8> {
+        if disk.holds(file.stamp, ours) and disk.holds(original.stamp, theirs) {
+          at <= ours.size and at <= theirs.size and ours[..at] == theirs[..at]
+        }
+      }
+    }
+
     count = file.read_piece(at, edit buffers.file)
     other_count = other.read_piece(at, edit buffers.original) catch reason {
       return :original_lost(reason)

@@ -87,6 +87,13 @@ fn stamp_of(file: OpenFile) -> Stamp {
 pub fn Source.read_piece(self, at: Size, edit buffer: [u8]) -> Size {
   claim if succeeds { result == min(buffer.size, @stamp.size - at) }
 
+  // The piece is what the system read, from this file and at this offset.
+  claim if succeeds {
+    any Disk.read_at(file, offset, into) returned :ok(count) {
+      file.id() == @handle.id() and offset == at and into == buffer and count == result
+    }
+  }
+
   // The file still had its stamp after the piece was read.
   claim if succeeds {
     after Disk.read_at(_, _, _) returned _ {
@@ -104,4 +111,17 @@ pub fn Source.read_piece(self, at: Size, edit buffer: [u8]) -> Size {
   // Any piece may be the caller's last, since a comparison stops at the first difference.
   if stamp_of(@handle) != @stamp { fail FsError.changed }
   count
+}
+
+// Whether all that has been read so far of the file with this stamp agrees with `bytes`. A proof
+// can't know that a disk gives the same bytes each time, so this is a condition of claims.
+pub spec fn holds(stamp: Stamp, bytes: [u8]) -> Bool {
+  bytes.size == stamp.size
+    and every Source.read_piece(source, at, buffer) returned count {
+      if source.stamp == stamp {
+        count <= buffer.size
+          and at + count <= bytes.size
+          and buffer[..count] == bytes[at..at + count]
+      }
+    }
 }
