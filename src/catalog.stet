@@ -55,7 +55,7 @@ pub fn Catalog.identify_file(
       :different => {}
       :original_lost(reason) => {
         lost = candidates.remove(at)
-        tree.folders[lost.folder].files[lost.name] = :unchecked(:unreadable(reason))
+        tree.put_file(lost.folder, lost.name, :unchecked(:unreadable(reason)))
       }
     }
   }

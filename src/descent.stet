@@ -37,7 +37,7 @@ pub fn descend(take top: io.Folder, capacity: Capacity) -> Tree {
   descent.record_entries(descent.tree.top(), entries)
   while descent.pending.pop() is some(next) {
     descent.enter(next) catch reason {
-      descent.tree.folders[next.parent].files[next.name] = :unchecked(:unreadable(reason))
+      descent.tree.put_file(next.parent, next.name, :unchecked(:unreadable(reason)))
     }
   }
 
@@ -53,7 +53,7 @@ fn Descent.enter(edit self, next: Pending) {
 
   // A folder that's mounted inside itself looks like a perfect copy, but it's the original.
   if @seen.has(identity) {
-    @tree.folders[next.parent].files[next.name] = :unchecked(:seen_before)
+    @tree.put_file(next.parent, next.name, :unchecked(:seen_before))
     return
   }
 
@@ -84,10 +84,10 @@ fn Descent.record_entries(edit self, id: FolderId, entries: [disk.Entry]) {
         subfolders.push(entry.name)
       } else {
         file = @examine(id, entry.name, kind)
-        @tree.folders[id].files[entry.name] = file
+        @tree.put_file(id, entry.name, file)
       }
     } catch reason {
-      @tree.folders[id].files[entry.name] = :unchecked(:unreadable(reason))
+      @tree.put_file(id, entry.name, :unchecked(:unreadable(reason)))
     }
   }
 

@@ -31,7 +31,20 @@ pub type Problem =
   | seen_before  // a folder that's also mounted at another place in the tree
 
 // The top is first, and each folder is followed at once by all the folders below it.
-pub data Tree { folders: List<Folder>, contents: List<Content> = [] }
+pub type Tree { pub readonly folders: List<Folder>, pub readonly contents: List<Content> = [] }
+  claim @folders.size > 0
+
+  // Only the top has no parent, and a parent comes first. So every folder leads up to the top.
+  claim every at, folder in @folders {
+    if folder.parent is some(parent) { Int(parent) < at } else { at == 0 }
+  }
+
+  // The links down agree with the links up.
+  claim every at, folder in @folders {
+    every _, id in folder.subfolders {
+      Int(id) < @folders.size and @folders[id].parent is some(parent) and Int(parent) == at
+    }
+  }
 
 pub fn Tree.new(name: Str, identity: Identity) -> Tree {
   Tree { folders: [Folder { parent: none, name, depth: 0, identity }] }
@@ -44,6 +57,10 @@ pub fn Tree.add_folder(edit self, parent: FolderId, name: Str, identity: Identit
   id = FolderId.at(@folders, @folders.size - 1)
   @folders[parent].subfolders[name] = id
   id
+}
+
+pub fn Tree.put_file(edit self, folder: FolderId, name: Str, file: File) {
+  @folders[folder].files[name] = file
 }
 
 pub fn Tree.add_content(edit self, take content: Content) -> ContentId {
