@@ -15,17 +15,87 @@ pub data Nest {
 // A folder that may be a copy of the candidate `outer`, which is the nearest one above it.
 data Candidate { root: FolderId, outer: Size, generation: Size, route: Text, shares_bytes: Bool }
 
+// Whether a folder is part of level `number`: it's in that level, and in no level inside that one.
+pub spec fn owns(tree: Tree, levels: [Level], number: Int, id: FolderId) -> Bool {
+  0 <= number < levels.size and tree.is_within(id, levels[number].root) and every other in levels {
+    if tree.is_within(id, other.root) { tree.is_within(levels[number].root, other.root) }
+  }
+}
+
+// Whether level 0 is the project, no two levels are the same folder, and each other level's `outer`
+// is the level that it's really inside, which has a lower number.
+pub spec fn is_nest_of(tree: Tree, levels: [Level]) -> Bool {
+  levels.size > 0
+    and Int(levels[0].root) == 0
+    and (every a, first in levels {
+      every b, second in levels {
+        if first.root == second.root { a == b }
+      }
+    })
+    and every number, level in levels {
+      if level.outer is some(outer) {
+        outer < number
+          and tree.above(level.root) is some(parent)
+          and owns(tree, levels, outer, parent)
+      } else {
+        number == 0
+      }
+    }
+}
+
 pub fn find_levels(tree: Tree) -> Nest {
+  claim is_nest_of(tree, result.levels)
+
   candidates = find_candidates(tree)
   is_proven = find_proven(candidates)
 
   var order = List<Size>()
-  for at in 1..candidates.size { order.push(at) }
+  for at in 1..candidates.size {
+    invariant order.size == at - 1 and every turn, each in order { each == turn + 1 }
+
+    order.push(at)
+  }
+
   order.sort_by(at => candidates[at].generation)
+  prove every at in order { 1 <= at < candidates.size }
+  prove every a in 0..order.size {
+    every b in 0..a { order[a] != order[b] }
+  }
 
   var nest = Nest { levels: [Level { root: tree.top(), outer: none, route: "" }], lookalikes: [] }
   var numbers = Map<Size, Size>.of_pairs([(0, 0)])
-  for at in order {
+  for turn, at in order {
+    invariant nest.levels.size > 0 and Int(nest.levels[0].root) == 0
+    invariant every each, number in numbers {
+      each < candidates.size
+        and number < nest.levels.size
+        and nest.levels[number].root == candidates[each].root
+    }
+
+    invariant every level in nest.levels {
+      any each in candidates { each.root == level.root }
+    }
+
+    invariant every level in nest.levels {
+      every later in turn..order.size { candidates[order[later]].root != level.root }
+    }
+
+    invariant every a, first in nest.levels {
+      every b, second in nest.levels {
+        if first.root == second.root { a == b }
+      }
+    }
+
+    invariant every number, level in nest.levels {
+      if level.outer is some(outer) {
+        outer < number
+          and tree.above(level.root) is some(parent)
+          and is_nearest(tree, candidates, nest.levels[outer].root, parent)
+      } else {
+        number == 0
+      }
+    }
+
     candidate = candidates[at]
     outer = numbers.get(candidate.outer) else continue  // It's inside a lookalike.
     level = Level { root: candidate.root, outer, route: candidate.route }
@@ -40,8 +110,26 @@ pub fn find_levels(tree: Tree) -> Nest {
   nest
 }
 
-// The top is the first candidate, and each other comes after its `outer`.
+// Whether folder `id` is within `root`, with no candidate between them.
+spec fn is_nearest(tree: Tree, candidates: [Candidate], root: FolderId, id: FolderId) -> Bool {
+  tree.is_within(id, root) and every other in candidates {
+    if tree.is_within(id, other.root) { tree.is_within(root, other.root) }
+  }
+}
+
 fn find_candidates(tree: Tree) -> List<Candidate> {
+  // The top is the first candidate, and each other comes after its `outer`.
+  claim result.size > 0 and Int(result[0].root) == 0
+  claim every at, each in result {
+    every earlier in 0..at { result[earlier].root < each.root }
+  }
+
+  claim every at in 1..result.size {
+    result[at].outer < at
+      and tree.above(result[at].root) is some(parent)
+      and is_nearest(tree, result, result[result[at].outer].root, parent)
+  }
+
   var candidates: List<Candidate> = [
     Candidate { root: tree.top(), outer: 0, generation: 0, route: "", shares_bytes: false },
   ]
@@ -50,6 +138,26 @@ fn find_candidates(tree: Tree) -> List<Candidate> {
   var trail = List<Str>()  // the names from the top down to the folder
 
   for id: FolderId, folder in tree.folders {
+    invariant candidates.size > 0 and Int(candidates[0].root) == 0
+    invariant every each in candidates { Int(each.root) < max(Int(id), 1) }
+    invariant every at, each in candidates {
+      every earlier in 0..at { candidates[earlier].root < each.root }
+    }
+
+    invariant enclosing.items.size == tree.folders.size
+    invariant every done: FolderId {
+      if Int(done) < max(Int(id), 1) {
+        enclosing[done] < candidates.size
+          and is_nearest(tree, candidates, candidates[enclosing[done]].root, done)
+      }
+    }
+
+    invariant every at in 1..candidates.size {
+      candidates[at].outer < at
+        and tree.above(candidates[at].root) is some(above)
+        and is_nearest(tree, candidates, candidates[candidates[at].outer].root, above)
+    }
+
     parent = folder.parent else continue
     trail.truncate(folder.depth - 1)
     trail.push(folder.name)

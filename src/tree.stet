@@ -78,3 +78,30 @@ pub fn Tree.follow(self, from: FolderId, names: [Str]) -> FolderId? {
   for name in names { at = try @folders[at].subfolders.get(name) }
   at
 }
+
+pub spec fn Tree.above(self, id: FolderId) -> FolderId? {
+  if Int(id) < @folders.size and @folders[id].parent is some(parent) and parent < id {
+    parent
+  } else {
+    none
+  }
+}
+
+// Whether folder `inner` is folder `outer`, or is inside it at any depth.
+pub spec fn Tree.is_within(self, inner: FolderId, outer: FolderId) -> Bool {
+  claim if result { outer <= inner }
+  decreases Int(inner)
+
+  inner == outer or (@above(inner) is some(parent) and @is_within(parent, outer))
+}
+
+pub proof fn within_is_transitive(tree: Tree, inner: FolderId, middle: FolderId, outer: FolderId) {
+  about tree.is_within(inner, middle), tree.is_within(middle, outer)
+  claim if tree.is_within(inner, middle) and tree.is_within(middle, outer) {
+    tree.is_within(inner, outer)
+  }
+
+  decreases Int(inner)
+
+  if tree.above(inner) is some(parent) { within_is_transitive(tree, parent, middle, outer) }
+}
