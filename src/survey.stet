@@ -1,7 +1,9 @@
 // Lines the levels up: which files each one holds, at which paths, and what that means for it.
 import ./nesting { Level, Nest, is_nest_of, owns }
-import ./tree { File, FolderId, Tree }
+import ./tree { ContentId, File, FolderId, Tree }
 import ./verdicts { Holdings, Verdict }
+
+part proofs/survey
 
 // A path from the top of a level. It has the same id in every level.
 pub type PathId = index of Paths.steps
@@ -33,32 +35,95 @@ pub fn Paths.text(self, id: PathId) -> Text {
 pub data OwnFile { path: PathId, file: File }
 
 // The lists have an item for each level.
-pub data Survey {
-  tree: Tree,
-  nest: Nest,
-  paths: Paths,
+pub type Survey {
+  pub readonly tree: Tree,
+  pub readonly nest: Nest,
+  pub readonly paths: Paths,
   // A level's own files are those that aren't in a level inside it.
-  files: List<List<OwnFile>>,
-  verdicts: List<Verdict>,
-  is_removable: List<Bool>,
+  pub readonly files: List<List<OwnFile>>,
+  pub readonly verdicts: List<Verdict>,
+  pub readonly is_removable: List<Bool>,
+}
+
+// Whether a folder that's part of level `number` has such a file.
+spec fn Survey.level_has(self, number: Int, file: File) -> Bool {
+  any id: FolderId {
+    owns(@tree, @nest.levels, number, id) and @tree.has(id, file)
+  }
+}
+
+spec fn Survey.has_kept_copy_above(self, number: Int, file: File) -> Bool {
+  file is :compared(_) and any higher in 0..min(number, @verdicts.size) {
+    @verdicts[higher] is :kept and @level_has(higher, file)
+  }
+}
+
+// Whether a level has something that wasn't compared, or that's nowhere higher up.
+spec fn Survey.is_needed(self, number: Int) -> Bool {
+  any file: File {
+    @level_has(number, file)
+      and (file is :unchecked(_) or every higher in 0..number { not @level_has(higher, file) })
+  }
+}
+
+// Whether a folder's files go if someone removes all that the survey allows: the redundant levels'
+// own files, and each level that's safe to remove, with all that's inside it.
+spec fn Survey.gives_up(self, id: FolderId) -> Bool {
+  any number, level in @nest.levels {
+    (@verdicts.get(number) is some(:redundant) and owns(@tree, @nest.levels, number, id))
+      or (@is_removable.get(number) == true and @tree.is_within(id, level.root))
+  }
+}
+
+spec fn Survey.leaves(self, file: File) -> Bool {
+  any id: FolderId { @tree.has(id, file) and not @gives_up(id) }
+}
+
+// Whether each file that may go was compared, and has a copy that stays.
+spec fn Survey.loses_nothing(self) -> Bool {
+  every id: FolderId {
+    every file: File {
+      if @tree.has(id, file) and @gives_up(id) { file is :compared(_) and @leaves(file) }
+    }
+  }
 }
 
 pub fn Survey.of(take tree: Tree) -> Survey {
   claim identical(result.tree, tree) and is_nest_of(tree, result.nest.levels)
+  claim result.files.size == result.nest.levels.size
+    and result.verdicts.size == result.nest.levels.size
+    and result.is_removable.size == result.nest.levels.size
 
   // Every folder is part of exactly one level, and a level has just the files of its folders.
-  claim every id: FolderId, _ in tree.folders {
-    any number in 0..result.nest.levels.size {
-      every other in 0..result.nest.levels.size {
-        owns(tree, result.nest.levels, other, id) == (other == number)
+  claim every id: FolderId, _ in tree.folders { has_one_level(tree, result.nest.levels, id) }
+  claim every number, owned in result.files {
+    owned.map(own => own.file) == files_of(tree, result.nest.levels, number, tree.folders.size)
+  }
+
+  // Each file of a redundant level has a copy in a kept level higher up.
+  claim every number, verdict in result.verdicts {
+    if verdict is :redundant {
+      number > 0 and every file: File {
+        if result.level_has(number, file) { result.has_kept_copy_above(number, file) }
       }
     }
   }
 
-  claim result.files.size == result.nest.levels.size
-  claim every number, owned in result.files {
-    owned.map(own => own.file) == files_of(tree, result.nest.levels, number, tree.folders.size)
+  // No level is kept without a reason.
+  claim every number, verdict in result.verdicts {
+    if verdict is :kept and number > 0 { result.is_needed(number) }
   }
+
+  // No kept level is anywhere inside a folder that's safe to remove.
+  claim every outer, around in result.nest.levels {
+    every inner, level in result.nest.levels {
+      if result.is_removable[outer] and tree.is_within(level.root, around.root) {
+        result.verdicts[inner] is :redundant
+      }
+    }
+  }
+
+  claim result.loses_nothing()
 
   nest = nesting.find_levels(tree)
   var paths = Paths {}
@@ -66,7 +131,10 @@ pub fn Survey.of(take tree: Tree) -> Survey {
   holdings = List.filled_by(files.size, number => holdings_of(nest.levels[number], files[number]))
   judged = verdicts.judge(holdings)
   is_removable = verdicts.find_removable(holdings, judged)
-  Survey { tree, nest, paths, files, verdicts: judged, is_removable }
+  survey = Survey { tree, nest, paths, files, verdicts: judged, is_removable }
+  proof holdings_match_the_tree(survey, holdings)
+  proof nothing_is_lost(survey)
+  survey
 }
 
 pub fn Survey.is_complete(self) -> Bool {
@@ -76,11 +144,19 @@ pub fn Survey.is_complete(self) -> Bool {
 // Where a folder is: in which level, and at which path, or none if it's the level's top.
 data Position { level: Size, path: PathId? }
 
+spec fn has_one_level(tree: Tree, levels: [Level], id: FolderId) -> Bool {
+  any number in 0..levels.size {
+    owns(tree, levels, number, id) and every other in 0..levels.size {
+      if owns(tree, levels, other, id) { other == number }
+    }
+  }
+}
+
 // The files that level `number` has in the tree's first `count` folders.
 spec fn files_of(tree: Tree, levels: [Level], number: Int, count: Int) -> [File] {
   decreases max(count, 0)
 
-  if not 0 < count <= min(tree.folders.size, 1 << 32) { return [] }
+  if not 0 < count <= tree.folders.size { return [] }
   id = FolderId(count - 1)
   earlier = files_of(tree, levels, number, count - 1)
   if owns(tree, levels, number, id) { earlier + tree.folders[id].files.values() } else { earlier }
@@ -91,9 +167,7 @@ fn share_out_files(tree: Tree, levels: [Level], edit paths: Paths) -> List<List<
   proved require is_nest_of(tree, levels)
 
   claim result.size == levels.size
-  claim every id: FolderId, _ in tree.folders {
-    any number in 0..levels.size { owns(tree, levels, number, id) }
-  }
+  claim every id: FolderId, _ in tree.folders { has_one_level(tree, levels, id) }
 
   claim every number, owned in result {
     owned.map(own => own.file) == files_of(tree, levels, number, tree.folders.size)
@@ -151,15 +225,19 @@ fn share_out_files(tree: Tree, levels: [Level], edit paths: Paths) -> List<List<
   files
 }
 
-fn holdings_of(level: Level, files: [OwnFile]) -> Holdings {
-  // The judge hears of every file.
-  claim every own in files {
-    if own.file is :compared(content) {
-      result.contents.has(Int(content))
-    } else {
-      result.has_unchecked
+// Whether the judge hears of every one of these files, and of nothing else.
+spec fn sums_up(holdings: Holdings, files: [OwnFile]) -> Bool {
+  holdings.has_unchecked == (any own in files { own.file is :unchecked(_) })
+    and (every own in files {
+      if own.file is :compared(content) { holdings.contents.has(Int(content)) }
+    })
+    and every id in holdings.contents {
+      any own in files { own.file is :compared(content) and Int(content) == id }
     }
-  }
+}
+
+fn holdings_of(level: Level, files: [OwnFile]) -> Holdings {
+  claim sums_up(result, files) and result.outer == level.outer
 
   var holdings = Holdings { contents: [], has_unchecked: false, outer: level.outer }
   for own in files {

@@ -32,7 +32,7 @@ pub type Problem =
 
 // The top is first, and each folder is followed at once by all the folders below it.
 pub type Tree { pub readonly folders: List<Folder>, pub readonly contents: List<Content> = [] }
-  claim @folders.size > 0
+  claim 0 < @folders.size <= 1 << 32  // A FolderId has 32 bits.
 
   // Only the top has no parent, and a parent comes first. So every folder leads up to the top.
   claim every at, folder in @folders {
@@ -77,6 +77,11 @@ pub fn Tree.follow(self, from: FolderId, names: [Str]) -> FolderId? {
   var at = from
   for name in names { at = try @folders[at].subfolders.get(name) }
   at
+}
+
+// Whether this folder itself has such a file, under any name.
+pub spec fn Tree.has(self, id: FolderId, file: File) -> Bool {
+  Int(id) < @folders.size and @folders[id].files.values().has(file)
 }
 
 pub spec fn Tree.above(self, id: FolderId) -> FolderId? {

@@ -10,7 +10,7 @@ pub data Holdings {
 
 pub type Verdict = kept | redundant
 
-spec fn is_held_above(levels: [Holdings], number: Int, content: Int) -> Bool {
+pub spec fn is_held_above(levels: [Holdings], number: Int, content: Int) -> Bool {
   any above in 0..min(number, levels.size) { levels[above].contents.has(content) }
 }
 
@@ -69,7 +69,7 @@ pub fn judge(levels: [Holdings]) -> List<Verdict> {
 }
 
 // Whether level `inner` is level `outer`, or is inside it at any depth.
-spec fn is_within(levels: [Holdings], inner: Int, outer: Int) -> Bool {
+pub spec fn is_within(levels: [Holdings], inner: Int, outer: Int) -> Bool {
   decreases max(inner, 0)
 
   if inner == outer { return true }
