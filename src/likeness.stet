@@ -12,18 +12,57 @@ pub data Overlap {
   identical_files: Int = 0,  // and the regular files that are the same, and aren't empty
 }
 
+// Whether this folder itself has a regular file with that content, and the file isn't empty.
+pub spec fn has_work(tree: Tree, id: FolderId, content: ContentId) -> Bool {
+  tree.has(id, :compared(content))
+    and tree.contents.get(Int(content)) is some(:bytes(size))
+    and size > 0
+}
+
+spec fn is_between(tree: Tree, id: FolderId, outer: FolderId, inner: FolderId) -> Bool {
+  tree.is_within(id, outer) and not tree.is_within(id, inner)
+}
+
+// Whether a file within `inner` has the same bytes as one in the rest of `outer`.
+pub spec fn shares_work(tree: Tree, outer: FolderId, inner: FolderId) -> Bool {
+  any above: FolderId {
+    any below: FolderId {
+      any content: ContentId {
+        has_work(tree, above, content)
+          and has_work(tree, below, content)
+          and is_between(tree, above, outer, inner)
+          and tree.is_within(below, inner)
+      }
+    }
+  }
+}
+
 // `route` leads from `outer` down to `inner`.
 pub fn overlap_of(tree: Tree, outer: FolderId, inner: FolderId, route: [Str]) -> Overlap {
+  claim if outer < inner and result.identical_files > 0 { shares_work(tree, outer, inner) }
+
   // Each pair of folders comes with the rest of the route, which is empty once it has been left.
   var overlap = Overlap {}, pairs: List<(FolderId, FolderId, [Str])> = [(outer, inner, route)]
   while pairs.pop() is some((above_id, below_id, rest)) {
+    invariant if outer < inner and overlap.identical_files > 0 { shares_work(tree, outer, inner) }
+    invariant every pair in pairs {
+      if outer < inner {
+        is_between(tree, pair.0, outer, inner) and tree.is_within(pair.1, inner)
+      }
+    }
+
     (above, below) = (tree.folders[above_id], tree.folders[below_id])
     for name, file in below.files {
+      invariant if outer < inner and overlap.identical_files > 0 { shares_work(tree, outer, inner) }
+
       twin = above.files.get(name) else continue
       overlap.shared_names += 1
       overlap.shared_files += 1
       if file is :compared(content) and twin == file {
-        if has_bytes(tree, content) { overlap.identical_files += 1 }
+        if has_bytes(tree, content) {
+          prove has_work(tree, above_id, content) and has_work(tree, below_id, content)
+          overlap.identical_files += 1
+        }
       } else {
         overlap.changed_files += 1
       }
@@ -32,6 +71,12 @@ pub fn overlap_of(tree: Tree, outer: FolderId, inner: FolderId, route: [Str]) ->
     way_in = rest.first()
     var shared_folders = 0, inner_folders = below.subfolders.size
     for name, subfolder in below.subfolders {
+      invariant every pair in pairs {
+        if outer < inner {
+          is_between(tree, pair.0, outer, inner) and tree.is_within(pair.1, inner)
+        }
+      }
+
       twin = above.subfolders.get(name) else continue
       if twin == inner {
         inner_folders -= 1  // This is where the next copy would be.
@@ -74,12 +119,30 @@ pub fn Overlap.looks_like_copy(self, name_repeats: Bool) -> Bool {
 
 // Returns what the files below `outer` hold, wherever they are, leaving out those below `inner`.
 pub fn contents_between(tree: Tree, outer: FolderId, inner: FolderId) -> Set<ContentId> {
+  proved require outer <= inner
+
+  claim every content in result {
+    any id: FolderId {
+      has_work(tree, id, content) and is_between(tree, id, outer, inner)
+    }
+  }
+
   var contents = Set<ContentId>(), folders: List<FolderId> = [outer]
   while folders.pop() is some(id) {
+    invariant every each in folders { each == inner or is_between(tree, each, outer, inner) }
+    invariant every content in contents {
+      any each: FolderId {
+        has_work(tree, each, content) and is_between(tree, each, outer, inner)
+      }
+    }
+
     if id == inner { continue }
     for _, subfolder in tree.folders[id].subfolders { folders.push(subfolder) }
     for _, file in tree.folders[id].files {
-      if file is :compared(content) and has_bytes(tree, content) { contents.add(content) }
+      if file is :compared(content) and has_bytes(tree, content) {
+        prove has_work(tree, id, content)
+        contents.add(content)
+      }
     }
   }
 

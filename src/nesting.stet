@@ -1,5 +1,5 @@
 // Finds the levels: the project, and each copy of it that's somewhere inside.
-import ./likeness { contents_between, overlap_of }
+import ./likeness { contents_between, overlap_of, shares_work }
 import ./tree { FolderId, Tree }
 
 // `route` is the path to the level from the top of level `outer`. Level 0 has neither.
@@ -43,23 +43,34 @@ pub spec fn is_nest_of(tree: Tree, levels: [Level]) -> Bool {
     }
 }
 
+// Whether some level at this route shares a file's bytes with the level around it.
+spec fn is_backup_route(tree: Tree, levels: [Level], route: Str) -> Bool {
+  any level in levels {
+    level.route == route
+      and level.outer is some(outer)
+      and outer < levels.size
+      and shares_work(tree, levels[outer].root, level.root)
+  }
+}
+
 pub fn find_levels(tree: Tree) -> Nest {
   claim is_nest_of(tree, result.levels)
 
-  candidates = find_candidates(tree)
-  is_proven = find_proven(candidates)
-
-  var order = List<Size>()
-  for at in 1..candidates.size {
-    invariant order.size == at - 1 and every turn, each in order { each == turn + 1 }
-
-    order.push(at)
+  // Names alone never make a level. It takes identical bytes at its route, or a level inside it.
+  claim every number in 1..result.levels.size {
+    is_backup_route(tree, result.levels, result.levels[number].route)
+      or any inner in result.levels { inner.outer == number }
   }
 
-  order.sort_by(at => candidates[at].generation)
-  prove every at in order { 1 <= at < candidates.size }
-  prove every a in 0..order.size {
-    every b in 0..a { order[a] != order[b] }
+  candidates = find_candidates(tree)
+  is_proven = find_proven(candidates)
+  order = by_generation(candidates)
+  prove every at, each in candidates {
+    if each.shares_bytes { is_proven[at] }
+  }
+
+  prove every at, each in candidates {
+    if is_proven[at] { is_proven[each.outer] }
   }
 
   var nest = Nest { levels: [Level { root: tree.top(), outer: none, route: "" }], lookalikes: [] }
@@ -96,6 +107,26 @@ pub fn find_levels(tree: Tree) -> Nest {
       }
     }
 
+    invariant numbers.get(0) == 0
+    invariant every done in 0..turn {
+      if is_proven[order[done]] { numbers.has(order[done]) }
+    }
+
+    invariant every each, number in numbers {
+      if each > 0 {
+        is_proven[each]
+          and nest.levels[number].route == candidates[each].route
+          and numbers.has(candidates[each].outer)
+          and nest.levels[number].outer == numbers[candidates[each].outer]
+      }
+    }
+
+    invariant every number in 1..nest.levels.size {
+      any each, its in numbers {
+        each > 0 and its == number and candidates[each].root == nest.levels[number].root
+      }
+    }
+
     candidate = candidates[at]
     outer = numbers.get(candidate.outer) else continue  // It's inside a lookalike.
     level = Level { root: candidate.root, outer, route: candidate.route }
@@ -107,7 +138,64 @@ pub fn find_levels(tree: Tree) -> Nest {
     }
   }
 
+  prove every at in 1..candidates.size { order.has(at) and (not is_proven[at] or numbers.has(at)) }
+  prove every at, each in candidates {
+    if each.shares_bytes {
+      numbers.has(at)
+        and nest.levels[numbers[at]].route == each.route
+        and is_backup_route(tree, nest.levels, each.route)
+    }
+  }
+
+  prove every each in candidates {
+    if has_proven_route(candidates, each) { is_backup_route(tree, nest.levels, each.route) }
+  }
+
+  prove every at, each in candidates {
+    if at > 0 and is_proven[at] {
+      numbers.has(at) and nest.levels[numbers[at]].outer == numbers[each.outer]
+    }
+  }
+
+  prove every at, number in numbers {
+    has_proven_route(candidates, candidates[at])
+      or at == 0
+      or any inner in nest.levels { inner.outer == number }
+  }
+
   nest
+}
+
+// Returns the positions of all the candidates but the top, each once, and each after its `outer`.
+fn by_generation(candidates: [Candidate]) -> List<Size> {
+  proved require every at in 1..candidates.size {
+    candidates[at].outer < at
+      and candidates[candidates[at].outer].generation < candidates[at].generation
+  }
+
+  claim every at in result { 1 <= at < candidates.size }
+  claim every at in 1..candidates.size { result.has(at) }
+  claim every turn, at in result {
+    every earlier in 0..turn { result[earlier] != at }
+  }
+
+  claim every turn, at in result {
+    candidates[at].outer == 0 or any earlier in 0..turn { result[earlier] == candidates[at].outer }
+  }
+
+  var order = List<Size>()
+  for at in 1..candidates.size {
+    invariant order.size == at - 1 and every turn, each in order { each == turn + 1 }
+
+    order.push(at)
+  }
+
+  prove every at in 1..candidates.size { order[at - 1] == at and order.has(at) }
+  order.sort_by(at => candidates[at].generation)
+  prove every at in order { 1 <= at < candidates.size }
+  prove every at in 1..candidates.size { order.has(at) }
+  prove every at in order { candidates[at].outer == 0 or order.has(candidates[at].outer) }
+  order
 }
 
 // Whether folder `id` is within `root`, with no candidate between them.
@@ -126,9 +214,18 @@ fn find_candidates(tree: Tree) -> List<Candidate> {
 
   claim every at in 1..result.size {
     result[at].outer < at
+      and result[at].generation == result[result[at].outer].generation + 1
       and tree.above(result[at].root) is some(parent)
       and is_nearest(tree, result, result[result[at].outer].root, parent)
   }
+
+  claim every at, each in result {
+    if each.shares_bytes {
+      at > 0 and each.outer < at and shares_work(tree, result[each.outer].root, each.root)
+    }
+  }
+
+  claim result[0].outer == 0
 
   var candidates: List<Candidate> = [
     Candidate { root: tree.top(), outer: 0, generation: 0, route: "", shares_bytes: false },
@@ -144,6 +241,13 @@ fn find_candidates(tree: Tree) -> List<Candidate> {
       every earlier in 0..at { candidates[earlier].root < each.root }
     }
 
+    invariant candidates[0].outer == 0
+    invariant every at, each in candidates {
+      if each.shares_bytes {
+        at > 0 and each.outer < at and shares_work(tree, candidates[each.outer].root, each.root)
+      }
+    }
+
     invariant enclosing.items.size == tree.folders.size
     invariant every done: FolderId {
       if Int(done) < max(Int(id), 1) {
@@ -154,6 +258,7 @@ fn find_candidates(tree: Tree) -> List<Candidate> {
 
     invariant every at in 1..candidates.size {
       candidates[at].outer < at
+        and candidates[at].generation == candidates[candidates[at].outer].generation + 1
         and tree.above(candidates[at].root) is some(above)
         and is_nearest(tree, candidates, candidates[candidates[at].outer].root, above)
     }
@@ -203,6 +308,10 @@ type Likeness = unlike | same_layout | same_bytes
 
 // `route` leads from `outer` down to `inner`.
 fn compare(tree: Tree, outer: FolderId, inner: FolderId, route: [Str]) -> Likeness {
+  proved require outer < inner
+
+  claim if result is :same_bytes { shares_work(tree, outer, inner) }
+
   next = tree.follow(inner, route)
   name_repeats = next is not none or tree.folders[inner].name == tree.folders[outer].name
   overlap = overlap_of(tree, outer, inner, route)
@@ -218,11 +327,22 @@ fn compare(tree: Tree, outer: FolderId, inner: FolderId, route: [Str]) -> Likene
   if was_reorganized { :same_bytes } else { :unlike }
 }
 
+spec fn has_proven_route(candidates: [Candidate], candidate: Candidate) -> Bool {
+  any each in candidates { each.shares_bytes and each.route == candidate.route }
+}
+
 // Says which candidates are copies. One that shares bytes with its outer is. So is any other at
 // the same route, since every file may have been edited between two backups, and so is one that
 // has a copy inside it.
 fn find_proven(candidates: [Candidate]) -> List<Bool> {
+  proved require every at, each in candidates { each.outer <= at }
+
   claim result.size == candidates.size
+  claim every at, candidate in candidates {
+    result[at]
+      == (has_proven_route(candidates, candidate)
+        or any inner in at + 1..candidates.size { candidates[inner].outer == at and result[inner] })
+  }
 
   // With no identical bytes anywhere, nothing is a copy, whatever the names are.
   claim if every each in candidates { not each.shares_bytes } { not result.has(true) }
@@ -230,6 +350,15 @@ fn find_proven(candidates: [Candidate]) -> List<Bool> {
   routes = Set.of(candidates.filter(each => each.shares_bytes).map(each => each.route))
   var is_proven = candidates.map(each => routes.has(each.route))
   for at, candidate in reverse candidates {
+    invariant is_proven.size == candidates.size
+    invariant every number, each in candidates {
+      is_proven[number]
+        == (has_proven_route(candidates, each)
+          or any inner in max(number + 1, at)..candidates.size {
+            candidates[inner].outer == number and is_proven[inner]
+          })
+    }
+
     if is_proven[at] { is_proven[candidate.outer] = true }
   }
 

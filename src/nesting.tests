@@ -80,3 +80,19 @@ test "the folder on the way to a copy doesn't count against it" {
   words = nested("ship/old", ["{smaller} hull=steel parts/engines=tin", smaller])
   expect copies(words) == ["ship/old in 0"]
 }
+
+test "a real copy doesn't vouch for a lookalike at another route" {
+  namesake = "hull=a engines=b art/logo=c"
+  real = nested("old", [ship, ship])
+  beside = "{real} " + nested("ship", ["", namesake])
+  expect copies(beside) == ["old in 0"] and lookalikes(beside) == ["ship in 0"]
+
+  inside = "{real} " + nested("old/rival/old", ["", namesake])
+  expect copies(inside) == ["old in 0"] and lookalikes(inside) == ["rival/old in 1"]
+}
+
+test "a lookalike is a level if a copy is inside it, at any route" {
+  edited = "hull=a engines=b art/logo=c"
+  words = nested("ship", [ship, nested("old", [edited, edited])])
+  expect copies(words) == ["ship in 0", "old in 1"] and lookalikes(words) == []
+}

@@ -74,6 +74,8 @@ pub fn Tree.parent_of(self, id: FolderId) -> FolderId {
 
 // Returns the folder that these names lead to, if there is one.
 pub fn Tree.follow(self, from: FolderId, names: [Str]) -> FolderId? {
+  claim if result is some(end) { from <= end }
+
   var at = from
   for name in names { at = try @folders[at].subfolders.get(name) }
   at
