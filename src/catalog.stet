@@ -41,6 +41,8 @@ pub fn Catalog.identify_file(
   folder: FolderId,
   name: Str,
 ) -> ContentId {
+  claim tree.has_shape_of(old tree)
+
   // An id is either new, or that of a file which this one was compared with and found to equal.
   claim if succeeds {
     Int(result) == (old tree).contents.size

@@ -4,7 +4,7 @@ import system { FileKind }
 import ./catalog { Catalog }
 import ./disk
 import ./handles { Capacity, Handles }
-import ./tree { File, FolderId, Identity, Tree }
+import ./tree { File, FolderId, Identity, Tree, reaches }
 
 // A subfolder that has been listed in its parent, and not yet entered.
 type Pending { parent: FolderId, name: Text }
@@ -19,6 +19,11 @@ type Descent {
   trail: List<Text> = [],
   trail_counts: Map<Text, Int> = Map(),
 }
+  // The descent is depth first: a folder isn't left while one of its subfolders is pending.
+  claim every each in @pending { reaches(@tree.folders, Int(each.parent), @tree.folders.size) }
+  claim every at, each in @pending {
+    every earlier in 0..at { @pending[earlier].parent <= each.parent }
+  }
 
 // Reads all that's below `top`. It fails only if `top` itself can't be read, and records any other
 // problem in the tree.
@@ -45,6 +50,9 @@ pub fn descend(take top: io.Folder, capacity: Capacity) -> Tree {
 }
 
 fn Descent.enter(edit self, next: Pending) {
+  proved require reaches(@tree.folders, Int(next.parent), @tree.folders.size)
+  proved require every each in @pending { each.parent <= next.parent }
+
   (handle, identity, entries) = @handles.in_folder(@tree, next.parent, parent => {
     folder = disk.open_folder(parent, next.name)
     (identity, entries) = (disk.identity_of(folder), disk.list(folder))
@@ -71,6 +79,8 @@ fn Descent.move_trail(edit self, parent_depth: Size, name: Str) {
 }
 
 fn Descent.record_entries(edit self, id: FolderId, entries: [disk.Entry]) {
+  proved require Int(id) == @tree.folders.size - 1
+
   var subfolders = List<Text>()
   for entry in entries {
     {

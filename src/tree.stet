@@ -39,12 +39,27 @@ pub type Tree { pub readonly folders: List<Folder>, pub readonly contents: List<
     if folder.parent is some(parent) { Int(parent) < at } else { at == 0 }
   }
 
+  claim every folder in @folders {
+    folder.depth == if folder.parent is some(parent) { @folders[parent].depth + 1 } else { 0 }
+  }
+
+  // Between a folder and its parent there are only other folders below that parent.
+  claim every at, folder in @folders {
+    if folder.parent is some(parent) { reaches(@folders, Int(parent), at) }
+  }
+
   // The links down agree with the links up.
   claim every at, folder in @folders {
     every _, id in folder.subfolders {
       Int(id) < @folders.size and @folders[id].parent is some(parent) and Int(parent) == at
     }
   }
+
+// Whether the run of folders below folder `at` goes on until position `end`.
+pub spec fn reaches(folders: [Folder], at: Int, end: Int) -> Bool {
+  0 <= at < end <= folders.size
+    and every later in at + 1..end { folders[later].depth > folders[at].depth }
+}
 
 pub fn Tree.new(name: Str, identity: Identity) -> Tree {
   Tree { folders: [Folder { parent: none, name, depth: 0, identity }] }
@@ -53,6 +68,8 @@ pub fn Tree.new(name: Str, identity: Identity) -> Tree {
 pub fn Tree.top(self) -> FolderId { FolderId.at(@folders, 0) }
 
 pub fn Tree.add_folder(edit self, parent: FolderId, name: Str, identity: Identity) -> FolderId {
+  proved require reaches(@folders, Int(parent), @folders.size)
+
   @folders.push(Folder { parent, name, depth: @folders[parent].depth + 1, identity })
   id = FolderId.at(@folders, @folders.size - 1)
   @folders[parent].subfolders[name] = id
@@ -79,6 +96,12 @@ pub fn Tree.follow(self, from: FolderId, names: [Str]) -> FolderId? {
   var at = from
   for name in names { at = try @folders[at].subfolders.get(name) }
   at
+}
+
+// Whether the two have as many folders, at the same depths.
+pub spec fn Tree.has_shape_of(self, other: Tree) -> Bool {
+  @folders.size == other.folders.size
+    and every at in 0..@folders.size { @folders[at].depth == other.folders[at].depth }
 }
 
 // Whether this folder itself has such a file, under any name.
