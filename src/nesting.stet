@@ -1,6 +1,6 @@
 // Finds the levels: the project, and each copy of it that's somewhere inside.
 import ./likeness { contents_between, overlap_of, shares_work }
-import ./tree { FolderId, Tree }
+import ./tree { FolderId, Tree, names_go_through }
 
 // `route` is the path to the level from the top of level `outer`. Level 0 has neither.
 pub data Level { root: FolderId, outer: Size?, route: Text }
@@ -43,6 +43,12 @@ pub spec fn is_nest_of(tree: Tree, levels: [Level]) -> Bool {
     }
 }
 
+// Whether `route` is the path down to `inner` from `outer`, which is above it.
+pub spec fn is_route(tree: Tree, route: Str, outer: FolderId, inner: FolderId) -> Bool {
+  (above, names) = (tree.names_to(outer), tree.names_to(inner))
+  above.size <= names.size and route == names[above.size..].join("/")
+}
+
 // Whether some level at this route shares a file's bytes with the level around it.
 spec fn is_backup_route(tree: Tree, levels: [Level], route: Str) -> Bool {
   any level in levels {
@@ -55,6 +61,12 @@ spec fn is_backup_route(tree: Tree, levels: [Level], route: Str) -> Bool {
 
 pub fn find_levels(tree: Tree) -> Nest {
   claim is_nest_of(tree, result.levels)
+
+  claim every level in result.levels {
+    if level.outer is some(outer) {
+      is_route(tree, level.route, result.levels[outer].root, level.root)
+    }
+  }
 
   // Names alone never make a level. It takes identical bytes at its route, or a level inside it.
   claim every number in 1..result.levels.size {
@@ -108,6 +120,12 @@ pub fn find_levels(tree: Tree) -> Nest {
     }
 
     invariant numbers.get(0) == 0
+    invariant every level in nest.levels {
+      if level.outer is some(outer) {
+        is_route(tree, level.route, nest.levels[outer].root, level.root)
+      }
+    }
+
     invariant every done in 0..turn {
       if is_proven[order[done]] { numbers.has(order[done]) }
     }
@@ -226,6 +244,9 @@ fn find_candidates(tree: Tree) -> List<Candidate> {
   }
 
   claim result[0].outer == 0
+  claim every at in 1..result.size {
+    is_route(tree, result[at].route, result[result[at].outer].root, result[at].root)
+  }
 
   var candidates: List<Candidate> = [
     Candidate { root: tree.top(), outer: 0, generation: 0, route: "", shares_bytes: false },
@@ -248,6 +269,16 @@ fn find_candidates(tree: Tree) -> List<Candidate> {
       }
     }
 
+    invariant every at in 1..candidates.size {
+      is_route(
+        tree,
+        candidates[at].route,
+        candidates[candidates[at].outer].root,
+        candidates[at].root,
+      )
+    }
+
+    invariant trail == tree.names_to(FolderId(max(Int(id) - 1, 0)))
     invariant enclosing.items.size == tree.folders.size
     invariant every done: FolderId {
       if Int(done) < max(Int(id), 1) {
@@ -264,8 +295,11 @@ fn find_candidates(tree: Tree) -> List<Candidate> {
     }
 
     parent = folder.parent else continue
+    proof names_go_through(tree, parent, FolderId(Int(id) - 1))
     trail.truncate(folder.depth - 1)
+    prove trail == tree.names_to(parent)
     trail.push(folder.name)
+    prove trail == tree.names_to(id)
 
     outer = enclosing[parent]
     enclosing[id] = outer

@@ -125,6 +125,36 @@ pub spec fn Tree.is_within(self, inner: FolderId, outer: FolderId) -> Bool {
   inner == outer or (@above(inner) is some(parent) and @is_within(parent, outer))
 }
 
+// The names of the folders on the way from the top down to this one.
+pub spec fn Tree.names_to(self, id: FolderId) -> [Str] {
+  decreases Int(id)
+
+  parent = @above(id) else return []
+  @names_to(parent) + [@folders[id].name[..]]
+}
+
+pub proof fn one_name_per_step(tree: Tree, id: FolderId) {
+  about tree.names_to(id)
+  claim if Int(id) < tree.folders.size { tree.names_to(id).size == tree.folders[id].depth }
+
+  decreases Int(id)
+
+  if tree.above(id) is some(parent) { one_name_per_step(tree, parent) }
+}
+
+// The way to any folder in the run below `outer` goes through `outer`.
+pub proof fn names_go_through(tree: Tree, outer: FolderId, id: FolderId) {
+  require outer <= id, reaches(tree.folders, Int(outer), Int(id) + 1)
+
+  claim tree.names_to(outer).is_prefix_of(tree.names_to(id))
+  decreases Int(id)
+
+  if id != outer and tree.above(id) is some(parent) {
+    prove outer <= parent
+    names_go_through(tree, outer, parent)
+  }
+}
+
 pub proof fn within_is_transitive(tree: Tree, inner: FolderId, middle: FolderId, outer: FolderId) {
   about tree.is_within(inner, middle), tree.is_within(middle, outer)
   claim if tree.is_within(inner, middle) and tree.is_within(middle, outer) {
