@@ -1,0 +1,126 @@
+// Reads the printed report as its user would, since that's what they act on.
+import ./samples { nested, tree_of }
+
+fn report_on(words: Str) -> Text { report(Survey.of(tree_of(words))) }
+
+test "the report on copies side by side" {
+  (ship, older) = ("hull=steel engines=ion", "hull=tin engines=ion")
+  words = [nested("may", [ship, ship, older]), nested("june", ["", ship, ship, ship])].join(" ")
+  expected = """
+    Found 12 files in 6 folders, 3 deep.
+    The project holds 5 nested copies of itself: 4 redundant, 1 to keep.
+
+    Nesting
+      level 0  the project itself
+      level 1  june in the level before
+      level 2  may in level 0
+      level 3  june in level 1
+      level 4  may in level 2
+      level 5  june in level 3
+
+    Verdicts
+      level 0  keep       the project itself
+      level 1  redundant  safe to remove, with all that's inside
+      level 2  redundant  but don't remove it: a kept level is inside
+      level 3  redundant  safe to remove, with all that's inside
+      level 4  keep       has work that's nowhere higher up
+      level 5  redundant  safe to remove, with all that's inside
+
+    Work with no copy higher up
+      level 4  only here  hull
+
+    Versions of hull
+      5 bytes  kept in level 0  found in levels 0-3, 5
+      3 bytes  kept in level 4  found in level 4
+
+    1 file has no version but the one in level 0.
+
+    """
+  expect report_on(words) == expected
+}
+
+// Returns a section's rows, with a row such as "levels 2-4 …" repeated for each of its levels.
+fn rows_of(text: Str, title: Str) -> List<(Int, Text)> {
+  var rows = List<(Int, Text)>()
+  (_, some(rest)) = text.cut_text("\n{title}\n") else return rows
+  for line in rest.cut_text("\n\n").0.lines() {
+    words = line.words().list()
+    ends = words[1].split('-').map(end => end.to_int() else panic("a level has a number"))
+    for number in ends[0]..=ends[ends.size - 1] { rows.push((number, words[2..].join(" "))) }
+  }
+
+  rows
+}
+
+// Follows the report's directions to each level's folder.
+fn folders_in(text: Str) -> List<Text> {
+  var folders: List<Text> = [""]
+  for (number, row) in rows_of(text, "Nesting") {
+    (route, some(place)) = row.cut_text(" in ") else continue
+    outer = if place == "the level before" {
+      number - 1
+    } else {
+      place.trim_prefix("level ").to_int() else panic("a level has a number")
+    }
+
+    folders.push("{folders[outer]}{route}/")
+  }
+
+  folders
+}
+
+table Backup | route: Str {
+  daily      | "daily"
+  may        | "old/may"
+  june       | "old/june"
+}
+
+type Hull = steel | tin | oak | glass | paper
+
+// A copy is put inside one of the levels that were made before it.
+data Copied { inside: u8, backup: Backup, hull: Hull }
+type Copies = List<Copied> where 1 <= it.size <= 10
+
+test "in a branching nest, the report leads to each level and says what a plain model does" (
+  copies: Copies,
+) {
+  var hulls = Map<Text, Hull>.of_pairs([("", :steel)])
+  for copied in copies {
+    outer = hulls.keys()[copied.inside % hulls.size]
+    hulls["{outer}{copied.backup.route}/"] = copied.hull
+  }
+
+  text = report_on(hulls.map((at, hull) => "{at}hull={hull} {at}a=1 {at}b=2 {at}c=3").join(" "))
+  folders = folders_in(text)
+  expect folders.sorted() == hulls.keys().sorted()
+  expect folders.map(folder => folders.count(outer => folder.starts_with(outer))).is_sorted()
+
+  kept =
+    folders.filter(folder => folders.first_where(each => hulls[each] == hulls[folder]) == folder)
+  var verdicts = List<(Int, Text)>(), work = List<(Int, Text)>()
+  for number, folder in folders {
+    verdicts.push(
+      (
+        number,
+        if number == 0 {
+          "keep the project itself"
+        } else if kept.has(folder) {
+          "keep has work that's nowhere higher up"
+        } else if kept.any(inner => inner.starts_with(folder)) {
+          "redundant but don't remove it: a kept level is inside"
+        } else {
+          "redundant safe to remove, with all that's inside"
+        },
+      )
+    )
+
+    if hulls.count((_, hull) => hull == hulls[folder]) == 1 {
+      work.push((number, "only here hull"))
+    } else if number > 0 and kept.has(folder) {
+      work.push((number, "also lower down hull"))
+    }
+  }
+
+  expect rows_of(text, "Verdicts") == verdicts
+  expect rows_of(text, "Work with no copy higher up") == work
+}
