@@ -37,11 +37,17 @@ expect_exit 0 "$PROGRAM" alias
 diff first out
 (cd ship && "$PROGRAM" .) | diff first -
 
+# A report that can't be written exits with 3.
+survey_to_full_disk() { "$PROGRAM" ship > /dev/full; }
+expect_exit 3 survey_to_full_disk
+expect_text err 'untangle: the report is incomplete'
+
 # A pipe isn't opened, which would wait forever.
 mkfifo "ship/backup/ship/$(printf 'pipe\033')"
 expect_exit 1 "$PROGRAM" ship
 expect_text out 'level 1  keep  not all of it could be compared'
 expect_text out "level 1  pipe\\x1b: it's a pipe, a socket or a device"
+expect_exit 3 survey_to_full_disk  # A lost report matters more than the pipe.
 
 expect_exit 2 "$PROGRAM" missing
 expect_text err 'no such file or folder'
