@@ -1,6 +1,7 @@
 // Descends the tree one folder at a time, with no recursion and no whole paths.
 import io
-import system { FileKind }
+import system { Disk, FileKind }
+import unix { FileInfo }
 import ./catalog { Catalog }
 import ./disk
 import ./handles { Capacity, Handles }
@@ -28,6 +29,20 @@ type Descent {
 // Reads all that's below `top`. It fails only if `top` itself can't be read, and records any other
 // problem in the tree.
 pub fn descend(take top: io.Folder, capacity: Capacity) -> Tree {
+  // Names are looked up only from an open folder, where the runtime follows no link.
+  claim never uses files except [
+    Disk.open,
+    Disk.read_at,
+    Disk.stat_file,
+    FileInfo.stat,
+    FileInfo.stat_of,
+    FileInfo.read_folder,
+    FileInfo.read_link_in,
+    FileInfo.real_path_of,
+  ]
+  claim before Disk.open(at, _, _) { at is :below(_, _) }
+  claim before FileInfo.stat(at, follow) { at is :below(_, _) and not follow }
+
   (identity, entries) = (disk.identity_of(top.handle), disk.list(top.handle)) catch reason {
     fail top.error("", reason)
   }

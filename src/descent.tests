@@ -1,6 +1,6 @@
 import file_details
-import system { Disk, FakeDisk, Fs }
-import unix { FileControl, FileInfo }
+import system { FakeDisk, Fs }
+import unix { FileControl }
 
 with Fs, Disk, FileInfo, FileControl = FakeDisk.new()
 
@@ -80,6 +80,47 @@ test "a link to a folder isn't followed" {
   Fs.files["ship/hull"] = []
   file_details.make_symlink(".", "ship/again")
   expect paths_of(descend_ship()) == ["ship/again", "ship/hull"]
+}
+
+test "a folder or a file that became a link after it was listed isn't followed" {
+  for path in ["ship/real/diary", "private/diary"] { Fs.files[path] = copy "secret".bytes }
+  folder: Path = each("../private", "/here/private", "real")
+  kind = each(FileKind.folder, :file)
+  file_details.make_symlink(if kind is :folder { folder } else { "{folder}/diary" }, "ship/a")
+  expect io.stat("ship/a")?.kind == kind
+  FileInfo.read_folder.answer_next(:ok([unix.Entry { name: copy "a".bytes, kind }]))
+
+  found = descend_ship()
+  expect found.folders.size == 1 and found.folders[0].files["a"] is :unchecked(:unreadable(_))
+  expect Disk.read_at never called
+}
+
+test "a folder isn't reopened through a link, even one that leads to the same folder" {
+  Fs.files["ship/a/b/hull"] = []
+  found = descend_ship()
+  moved: Path = each("ship/a", "ship/a/b")
+  io.rename(moved, "outside")
+  file_details.make_symlink("/here/outside", moved)
+  expect io.exists("ship/a/b/hull")
+
+  var open = Handles.new(io.Folder.open_to_read("ship").into_handle(), 8)
+  expect open.in_folder(found, FolderId.at(found.folders, 2), _ => {}) fails :denied
+}
+
+const last_turn = 150
+
+// The fake disk fails this test if a planted link is followed, or a planted pipe is waited on.
+test "any name may be swapped just before it's looked up" {
+  for path in ["hull", "a/b/keel", "old/hull", "old/a/b/keel"] {
+    Fs.files["ship/{path}"] = copy path.last_bytes(4).bytes
+  }
+
+  turn = each(0..=last_turn)
+  Fs.simulate_swap_attack("ship", turn)
+  found = descend_ship(1)
+  expect found.folders[0].files.size + found.folders[0].subfolders.size == 3
+  if turn == 0 { expect Fs.was_swapped() }
+  if turn > last_turn - 6 { expect not Fs.was_swapped() }  // So no lookup was left out.
 }
 
 test "a folder that can't be read is recorded, and the descent goes on" {
