@@ -87,6 +87,30 @@ test "a link equals a link with the same target, and never a file" {
   expect files["a"] == files["b"] and files["a"] != files["c"] and files["a"] != files["hull"]
 }
 
+test "links whose targets aren't UTF-8 are told apart" {
+  io.make_folders("ship")
+  for name in ["a", "b"] { file_details.make_symlink("hull", "ship/{name}") }
+  FileInfo.read_link_in.answer_next(:ok([0xfe]))
+  FileInfo.read_link_in.answer_next(:ok([0xff]))
+  files = files_of_ship()
+  expect files["a"] is :compared(a) and files["b"] is :compared(b) and a != b
+}
+
+test "a link that can't be read isn't compared" {
+  io.make_folders("ship")
+  file_details.make_symlink("hull", "ship/a")
+  FileInfo.read_link_in.answer_next(:failed(:other))
+  expect files_of_ship()["a"] == :unchecked(:unreadable(:other))
+}
+
+test "a file isn't compared if any look at its stamp fails" {
+  Fs.files["ship/hull"] = copy "hull".bytes
+  metadata = file_details.metadata("ship/hull", false) else panic("it was just made")
+  if each(false, true) { FileInfo.stat_of.answer_next(:ok(metadata)) }
+  FileInfo.stat_of.answer_next(:failed(:other))
+  expect files_of_ship()["hull"] == :unchecked(:unreadable(:other))
+}
+
 test "a pipe and a file that can't be read aren't compared" {
   Fs.files["ship/secret"] = []
   file_details.chmod("ship/secret", 0)

@@ -140,6 +140,30 @@ test "a folder that's mounted inside itself isn't entered" {
   expect found.folders.size == 1 and found.folders[0].files["mount"] == :unchecked(:seen_before)
 }
 
+test "a folder is the same as another only if both its device and its inode are" {
+  for path in ["ship/a/hull", "ship/b/hull"] { Fs.files[path] = [] }
+  top = io.Folder.open_to_read("ship")
+  first = io.stat("ship/a") else panic("it was just made")
+  is_same = each(false, true)
+  var second = first
+  if not is_same { second.device += 1 }
+  Disk.stat_file.answer_next(:ok(io.stat("ship") else panic("it was just made")))
+  for stat in [first, second] { Disk.stat_file.answer_next(:ok(stat)) }
+
+  found = descend(top, 8)
+  expect paths_of(found) == ["ship/a/hull", if is_same { "ship/b" } else { "ship/b/hull" }]
+  if is_same {
+    expect found.folders[0].files["b"] == :unchecked(:seen_before)
+  }
+}
+
+test "an entry whose kind can't be found out is recorded" {
+  Fs.files["ship/a/hull"] = []
+  FileInfo.read_folder.answer_next(:ok([unix.Entry { name: copy "a".bytes, kind: :unknown }]))
+  FileInfo.stat.answer_next(:failed(:other))
+  expect descend_ship().folders[0].files["a"] == :unchecked(:unreadable(:other))
+}
+
 test "a listing that doesn't give kinds still leads into folders" {
   Fs.files["ship/a/hull"] = []
   FileInfo.read_folder.answer_next(:ok([unix.Entry { name: copy "a".bytes, kind: :unknown }]))

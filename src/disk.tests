@@ -21,3 +21,8 @@ test "no piece of a file is given out once it has been written to" {
   file_details.set_times("ship/hull", before.modified, before.accessed)
   expect source.read_piece(at, edit buffer) fails :changed
 }
+
+test "a folder that has taken a file's place isn't read as a file" {
+  io.make_folders("ship/hull")
+  expect open_file(open_ship(), "hull") fails :changed
+}

@@ -119,3 +119,12 @@ test "whichever system call fails, nothing is lost and the survey says that it's
     if call == last_call { expect Fs.failing_calls != [] }  // So no call was left out.
   }
 }
+
+test "any problem keeps its level, and is reported" (problem: tree.Problem) {
+  var found = tree_of(nested("old", ["a=1 b=2", "a=1 b=2", "a=1 b=2"]))
+  found.put_file(FolderId.at(found.folders, 2), "odd", :unchecked(problem))
+  survey = Survey.of(found)
+  expect survey.verdicts == [:kept, :redundant, :kept] and not survey.is_removable.has(true)
+  expect not survey.is_complete()
+  expect report.report(survey).contains("Not compared\n  level 2  odd: ")
+}
