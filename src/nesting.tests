@@ -96,3 +96,27 @@ test "a lookalike is a level if a copy is inside it, at any route" {
   words = nested("ship", [ship, nested("old", [edited, edited])])
   expect copies(words) == ["ship in 0", "old in 1"] and lookalikes(words) == []
 }
+
+test "where the name or the route repeats, half of the smaller side's names have to match" {
+  expect copies(nested("ship", ["a=1 b=2 c=3 d=4 e=5", "a=1 b=2 x=6 y=7"])) == ["ship in 0"]
+  expect copies(nested("ship", ["a=1 b=2 c=3 d=4 e=5", "a=1 b=2 x=6 y=7 z=8"])) == []
+  expect copies(nested("old", ["a=1 b=2 c=3 d=4 e=5", "a=1 b=2 x=6 y=7 old"])) == ["old in 0"]
+}
+
+test "where neither repeats, most of the larger side's names have to match" {
+  expect copies(nested("old", ["a=1 b=2 c=3", "a=1 b=2"])) == ["old in 0"]
+  expect copies(nested("old", ["a=1 b=2 c=3 d=4", "a=1 b=2"])) == []
+  expect copies(nested("old", ["a=1 b=2", "a=1 b=2 c=3 d=4"])) == []
+}
+
+test "where neither repeats, a third of the shared files have to be identical" {
+  expect copies(nested("old", ["a=1 b=2 c=3", "a=1 b=x c=y"])) == ["old in 0"]
+  expect copies(nested("old", ["a=1 b=2 c=3 d=4", "a=1 b=x c=y d=z"])) == []
+  empty = nested("old", ["init=", "init="])
+  expect copies(empty) == [] and lookalikes(empty) == []
+}
+
+test "a file that was moved doesn't make a copy unless the nest goes on below" {
+  levels: List<Str> = ["body/hull=steel drive/engines=ion", ship, each("", "menu=soup")]
+  expect copies(nested("old", levels)) == []
+}
