@@ -39,6 +39,41 @@ test "the report on copies side by side" {
   expect report_on(words) == expected
 }
 
+test "a lookalike is placed in the level that it's in" {
+  words = nested("old", ["hull=steel", "hull=steel rival/old/hull=tin"])
+  expect report_on("{words} keel=oak old/keel=oak").ends_with("to prove it\n  level 1  rival/old\n")
+}
+
+test "work that one level has twice is still only there" {
+  text = report_on(nested("ship", ["hull=steel a=plan b=plan", "hull=steel a=diary b=diary"]))
+  expect rows_of(text, "Work with no copy higher up")
+    == [(0, "only here a"), (0, "only here b"), (1, "only here a"), (1, "only here b")]
+}
+
+test "no name can steer the terminal, in any section" {
+  same = "a=1 b=2 c=3"
+  words = nested("old#", ["{same} body#=steel", "{same} hull#=steel", same])
+  var found = tree_of("{words} rival#/ship/a=9".replace("#", "\u{1b}"))
+  inner = found.follow(found.top(), ["old\u{1b}", "old\u{1b}"]) else panic("it was just made")
+  link = found.add_content(:link("far\u{1b}"))
+  found.put_file(inner, "link\u{1b}", :compared(link))
+  found.put_file(inner, "pipe\u{1b}", :unchecked(:special))
+
+  text = report(Survey.of(found))
+  expect not text.contains("\u{1b}")
+  expect text.contains(
+    each(
+      `old\x1b in the level before`,
+      `level 2  only here  link\x1b`,
+      `Versions of hull\x1b`,
+      `kept in level 0 as body\x1b`,
+      `link to far\x1b`,
+      `level 0  rival\x1b/ship`,
+      `level 2  pipe\x1b: it's a pipe`,
+    )
+  )
+}
+
 // Returns a section's rows, with a row such as "levels 2-4 …" repeated for each of its levels.
 fn rows_of(text: Str, title: Str) -> List<(Int, Text)> {
   var rows = List<(Int, Text)>()
