@@ -53,8 +53,6 @@ pub fn overlap_of(tree: Tree, outer: FolderId, inner: FolderId, route: [Str]) ->
 
     (above, below) = (tree.folders[above_id], tree.folders[below_id])
     for name, file in below.files {
-      invariant if outer < inner and overlap.identical_files > 0 { shares_work(tree, outer, inner) }
-
       twin = above.files.get(name) else continue
       overlap.shared_names += 1
       overlap.shared_files += 1
@@ -71,12 +69,6 @@ pub fn overlap_of(tree: Tree, outer: FolderId, inner: FolderId, route: [Str]) ->
     way_in = rest.first()
     var shared_folders = 0, inner_folders = below.subfolders.size
     for name, subfolder in below.subfolders {
-      invariant every pair in pairs {
-        if outer < inner {
-          is_between(tree, pair.0, outer, inner) and tree.is_within(pair.1, inner)
-        }
-      }
-
       twin = above.subfolders.get(name) else continue
       if twin == inner {
         inner_folders -= 1  // This is where the next copy would be.

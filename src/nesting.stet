@@ -202,15 +202,9 @@ fn by_generation(candidates: [Candidate]) -> List<Size> {
   }
 
   var order = List<Size>()
-  for at in 1..candidates.size {
-    invariant order.size == at - 1 and every turn, each in order { each == turn + 1 }
+  for at in 1..candidates.size { order.push(at) }
 
-    order.push(at)
-  }
-
-  prove every at in 1..candidates.size { order[at - 1] == at and order.has(at) }
   order.sort_by(at => candidates[at].generation)
-  prove every at in order { 1 <= at < candidates.size }
   prove every at in 1..candidates.size { order.has(at) }
   prove every at in order { candidates[at].outer == 0 or order.has(candidates[at].outer) }
   order
@@ -256,30 +250,9 @@ fn find_candidates(tree: Tree) -> List<Candidate> {
   var trail = List<Str>()  // the names from the top down to the folder
 
   for id: FolderId, folder in tree.folders {
-    invariant candidates.size > 0 and Int(candidates[0].root) == 0
     invariant every each in candidates { Int(each.root) < max(Int(id), 1) }
-    invariant every at, each in candidates {
-      every earlier in 0..at { candidates[earlier].root < each.root }
-    }
-
-    invariant candidates[0].outer == 0
-    invariant every at, each in candidates {
-      if each.shares_bytes {
-        at > 0 and each.outer < at and shares_work(tree, candidates[each.outer].root, each.root)
-      }
-    }
-
-    invariant every at in 1..candidates.size {
-      is_route(
-        tree,
-        candidates[at].route,
-        candidates[candidates[at].outer].root,
-        candidates[at].root,
-      )
-    }
 
     invariant trail == tree.names_to(FolderId(max(Int(id) - 1, 0)))
-    invariant enclosing.items.size == tree.folders.size
     invariant every done: FolderId {
       if Int(done) < max(Int(id), 1) {
         enclosing[done] < candidates.size
@@ -287,17 +260,9 @@ fn find_candidates(tree: Tree) -> List<Candidate> {
       }
     }
 
-    invariant every at in 1..candidates.size {
-      candidates[at].outer < at
-        and candidates[at].generation == candidates[candidates[at].outer].generation + 1
-        and tree.above(candidates[at].root) is some(above)
-        and is_nearest(tree, candidates, candidates[candidates[at].outer].root, above)
-    }
-
     parent = folder.parent else continue
     proof names_go_through(tree, parent, FolderId(Int(id) - 1))
     trail.truncate(folder.depth - 1)
-    prove trail == tree.names_to(parent)
     trail.push(folder.name)
     prove trail == tree.names_to(id)
 

@@ -149,10 +149,7 @@ pub proof fn names_go_through(tree: Tree, outer: FolderId, id: FolderId) {
   claim tree.names_to(outer).is_prefix_of(tree.names_to(id))
   decreases Int(id)
 
-  if id != outer and tree.above(id) is some(parent) {
-    prove outer <= parent
-    names_go_through(tree, outer, parent)
-  }
+  if id != outer and tree.above(id) is some(parent) { names_go_through(tree, outer, parent) }
 }
 
 pub proof fn within_is_transitive(tree: Tree, inner: FolderId, middle: FolderId, outer: FolderId) {

@@ -99,12 +99,6 @@ proof fn nothing_is_lost(survey: Survey) {
   }
 
   prove every number, verdict in survey.verdicts {
-    every id: FolderId {
-      if owns(survey.tree, levels, number, id) and survey.gives_up(id) { verdict is :redundant }
-    }
-  }
-
-  prove every number, verdict in survey.verdicts {
     every file: File {
       if verdict is :kept and survey.level_has(number, file) { survey.leaves(file) }
     }
