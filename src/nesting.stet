@@ -2,6 +2,8 @@
 import ./likeness { contents_between, overlap_of, shares_work }
 import ./tree { FolderId, Tree, names_go_through }
 
+part proofs/nesting
+
 // `route` is the path to the level from the top of level `outer`. Level 0 has neither.
 pub data Level { root: FolderId, outer: Size?, route: Text }
 
@@ -78,72 +80,18 @@ pub fn find_levels(tree: Tree) -> Nest {
   is_proven = find_proven(candidates)
   order = by_generation(candidates)
   prove every at, each in candidates {
-    if each.shares_bytes { is_proven[at] }
-  }
-
-  prove every at, each in candidates {
     if is_proven[at] { is_proven[each.outer] }
   }
 
   var nest = Nest { levels: [Level { root: tree.top(), outer: none, route: "" }], lookalikes: [] }
   var numbers = Map<Size, Size>.of_pairs([(0, 0)])
   for turn, at in order {
-    invariant nest.levels.size > 0 and Int(nest.levels[0].root) == 0
-    invariant every each, number in numbers {
-      each < candidates.size
-        and number < nest.levels.size
-        and nest.levels[number].root == candidates[each].root
-    }
-
-    invariant every level in nest.levels {
-      any each in candidates { each.root == level.root }
-    }
-
-    invariant every level in nest.levels {
-      every later in turn..order.size { candidates[order[later]].root != level.root }
-    }
-
-    invariant every a, first in nest.levels {
-      every b, second in nest.levels {
-        if first.root == second.root { a == b }
-      }
-    }
-
-    invariant every number, level in nest.levels {
-      if level.outer is some(outer) {
-        outer < number
-          and tree.above(level.root) is some(parent)
-          and is_nearest(tree, candidates, nest.levels[outer].root, parent)
-      } else {
-        number == 0
-      }
-    }
-
-    invariant numbers.get(0) == 0
-    invariant every level in nest.levels {
-      if level.outer is some(outer) {
-        is_route(tree, level.route, nest.levels[outer].root, level.root)
-      }
-    }
-
+    invariant is_numbering(candidates, is_proven, numbers, nest.levels)
     invariant every done in 0..turn {
       if is_proven[order[done]] { numbers.has(order[done]) }
     }
 
-    invariant every each, number in numbers {
-      if each > 0 {
-        is_proven[each]
-          and nest.levels[number].route == candidates[each].route
-          and numbers.has(candidates[each].outer)
-          and nest.levels[number].outer == numbers[candidates[each].outer]
-      }
-    }
-
-    invariant every number in 1..nest.levels.size {
-      any each, its in numbers {
-        each > 0 and its == number and candidates[each].root == nest.levels[number].root
-      }
-    }
+    invariant every later in turn..order.size { not numbers.has(order[later]) }
 
     candidate = candidates[at]
     outer = numbers.get(candidate.outer) else continue  // It's inside a lookalike.
@@ -157,30 +105,8 @@ pub fn find_levels(tree: Tree) -> Nest {
   }
 
   prove every at in 1..candidates.size { order.has(at) and (not is_proven[at] or numbers.has(at)) }
-  prove every at, each in candidates {
-    if each.shares_bytes {
-      numbers.has(at)
-        and nest.levels[numbers[at]].route == each.route
-        and is_backup_route(tree, nest.levels, each.route)
-    }
-  }
-
-  prove every each in candidates {
-    if has_proven_route(candidates, each) { is_backup_route(tree, nest.levels, each.route) }
-  }
-
-  prove every at, each in candidates {
-    if at > 0 and is_proven[at] {
-      numbers.has(at) and nest.levels[numbers[at]].outer == numbers[each.outer]
-    }
-  }
-
-  prove every at, number in numbers {
-    has_proven_route(candidates, candidates[at])
-      or at == 0
-      or any inner in nest.levels { inner.outer == number }
-  }
-
+  proof levels_keep_their_places(tree, candidates, is_proven, numbers, nest.levels)
+  proof levels_keep_their_evidence(tree, candidates, is_proven, numbers, nest.levels)
   nest
 }
 
@@ -203,7 +129,6 @@ fn by_generation(candidates: [Candidate]) -> List<Size> {
 
   var order = List<Size>()
   for at in 1..candidates.size { order.push(at) }
-
   order.sort_by(at => candidates[at].generation)
   prove every at in 1..candidates.size { order.has(at) }
   prove every at in order { candidates[at].outer == 0 or order.has(candidates[at].outer) }
@@ -217,30 +142,37 @@ spec fn is_nearest(tree: Tree, candidates: [Candidate], root: FolderId, id: Fold
   }
 }
 
-fn find_candidates(tree: Tree) -> List<Candidate> {
-  // The top is the first candidate, and each other comes after its `outer`.
-  claim result.size > 0 and Int(result[0].root) == 0
-  claim every at, each in result {
-    every earlier in 0..at { result[earlier].root < each.root }
-  }
+// Whether the top is the first candidate, and each other is at its route in its `outer`.
+spec fn are_in_place(tree: Tree, candidates: [Candidate]) -> Bool {
+  candidates.size > 0
+    and Int(candidates[0].root) == 0
+    and candidates[0].outer == 0
+    and (every at, each in candidates {
+      every earlier in 0..at { candidates[earlier].root < each.root }
+    })
+    and every at, each in candidates {
+      if at > 0 {
+        each.outer < at
+          and each.generation == candidates[each.outer].generation + 1
+          and tree.above(each.root) is some(parent)
+          and is_nearest(tree, candidates, candidates[each.outer].root, parent)
+          and is_route(tree, each.route, candidates[each.outer].root, each.root)
+      }
+    }
+}
 
-  claim every at in 1..result.size {
-    result[at].outer < at
-      and result[at].generation == result[result[at].outer].generation + 1
-      and tree.above(result[at].root) is some(parent)
-      and is_nearest(tree, result, result[result[at].outer].root, parent)
-  }
-
-  claim every at, each in result {
+// Whether each candidate that's said to share bytes with its `outer` really does.
+spec fn share_as_marked(tree: Tree, candidates: [Candidate]) -> Bool {
+  every at, each in candidates {
     if each.shares_bytes {
-      at > 0 and each.outer < at and shares_work(tree, result[each.outer].root, each.root)
+      each.outer < at and shares_work(tree, candidates[each.outer].root, each.root)
     }
   }
+}
 
-  claim result[0].outer == 0
-  claim every at in 1..result.size {
-    is_route(tree, result[at].route, result[result[at].outer].root, result[at].root)
-  }
+fn find_candidates(tree: Tree) -> List<Candidate> {
+  claim are_in_place(tree, result)
+  claim share_as_marked(tree, result)
 
   var candidates: List<Candidate> = [
     Candidate { root: tree.top(), outer: 0, generation: 0, route: "", shares_bytes: false },
@@ -251,7 +183,8 @@ fn find_candidates(tree: Tree) -> List<Candidate> {
 
   for id: FolderId, folder in tree.folders {
     invariant every each in candidates { Int(each.root) < max(Int(id), 1) }
-
+    invariant are_in_place(tree, candidates)
+    invariant share_as_marked(tree, candidates)
     invariant trail == tree.names_to(FolderId(max(Int(id) - 1, 0)))
     invariant every done: FolderId {
       if Int(done) < max(Int(id), 1) {

@@ -1,0 +1,94 @@
+// Lemmas that carry what's proved about the candidates over to the numbered levels.
+part of nesting
+
+// Whether `numbers` pairs the levels off with the top and some of the proven candidates.
+spec fn is_numbering(
+  candidates: [Candidate],
+  is_proven: [Bool],
+  numbers: Map<Size, Size>,
+  levels: [Level],
+) -> Bool {
+  is_proven.size == candidates.size
+    and numbers.get(0) == 0
+    and levels.size > 0
+    and levels[0].outer is none
+    and (every at, number in numbers {
+      at < candidates.size and number < levels.size and levels[number].root == candidates[at].root
+    })
+    and (every at, number in numbers {
+      if at > 0 {
+        is_proven[at]
+          and levels[number].route == candidates[at].route
+          and numbers.get(candidates[at].outer) is some(outer)
+          and outer < number
+          and levels[number].outer == outer
+      }
+    })
+    and every number, level in levels {
+      any at, its in numbers { its == number and candidates[at].root == level.root }
+    }
+}
+
+proof fn levels_keep_their_places(
+  tree: Tree,
+  candidates: [Candidate],
+  is_proven: [Bool],
+  numbers: Map<Size, Size>,
+  levels: [Level],
+) {
+  require are_in_place(tree, candidates), is_numbering(candidates, is_proven, numbers, levels)
+
+  claim is_nest_of(tree, levels)
+  claim every level in levels {
+    if level.outer is some(outer) { is_route(tree, level.route, levels[outer].root, level.root) }
+  }
+}
+
+proof fn levels_keep_their_evidence(
+  tree: Tree,
+  candidates: [Candidate],
+  is_proven: [Bool],
+  numbers: Map<Size, Size>,
+  levels: [Level],
+) {
+  require share_as_marked(tree, candidates), is_numbering(candidates, is_proven, numbers, levels)
+  require every at in 1..candidates.size {
+    if is_proven[at] { numbers.has(at) }
+  }
+
+  require every at, candidate in candidates {
+    is_proven[at]
+      == (has_proven_route(candidates, candidate) or any inner in at + 1..candidates.size {
+        candidates[inner].outer == at and is_proven[inner]
+      })
+  }
+
+  claim every number in 1..levels.size {
+    is_backup_route(tree, levels, levels[number].route)
+      or any inner in levels { inner.outer == number }
+  }
+
+  prove every at, each in candidates {
+    if each.shares_bytes {
+      numbers.has(at)
+        and levels[numbers[at]].route == each.route
+        and is_backup_route(tree, levels, each.route)
+    }
+  }
+
+  prove every each in candidates {
+    if has_proven_route(candidates, each) { is_backup_route(tree, levels, each.route) }
+  }
+
+  prove every at, each in candidates {
+    if at > 0 and is_proven[at] {
+      numbers.has(at) and levels[numbers[at]].outer == numbers[each.outer]
+    }
+  }
+
+  prove every at, number in numbers {
+    has_proven_route(candidates, candidates[at])
+      or at == 0
+      or any inner in levels { inner.outer == number }
+  }
+}
