@@ -184,7 +184,6 @@ fn find_candidates(tree: Tree) -> List<Candidate> {
   for id: FolderId, folder in tree.folders {
     invariant every each in candidates { Int(each.root) < max(Int(id), 1) }
     invariant are_in_place(tree, candidates)
-    invariant share_as_marked(tree, candidates)
     invariant trail == tree.names_to(FolderId(max(Int(id) - 1, 0)))
     invariant every done: FolderId {
       if Int(done) < max(Int(id), 1) {

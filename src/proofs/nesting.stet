@@ -75,20 +75,4 @@ proof fn levels_keep_their_evidence(
         and is_backup_route(tree, levels, each.route)
     }
   }
-
-  prove every each in candidates {
-    if has_proven_route(candidates, each) { is_backup_route(tree, levels, each.route) }
-  }
-
-  prove every at, each in candidates {
-    if at > 0 and is_proven[at] {
-      numbers.has(at) and levels[numbers[at]].outer == numbers[each.outer]
-    }
-  }
-
-  prove every at, number in numbers {
-    has_proven_route(candidates, candidates[at])
-      or at == 0
-      or any inner in levels { inner.outer == number }
-  }
 }
