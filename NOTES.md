@@ -23,4 +23,6 @@
 - Only contents are compared. Times, modes, owners, extended attributes and empty folders don't keep a level, and any empty file is a copy of any other.
 - A symbolic link is compared by the text of its target, and only with other links. FOLDER itself may be a link.
 - A pipe, a socket, a device, a file that changed while it was being compared, and a folder that's mounted in the tree a second time aren't compared. Each keeps its level, and makes the exit code 1.
+- A file has changed if its inode, its size or its change time has, even if its bytes haven't.
+- A report that can't be written makes the exit code 3, even if it would have been 1. If its reader has gone away, as after `| head`, the code is 141.
 - In names, control characters and bytes that aren't UTF-8 are printed as `\x0a`, and a backslash as `\\`.
