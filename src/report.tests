@@ -50,6 +50,13 @@ test "work that one level has twice is still only there" {
     == [(0, "only here a"), (0, "only here b"), (1, "only here a"), (1, "only here b")]
 }
 
+test "an old hull is shown even if its backup is too small to be taken for a copy" {
+  (small, grown) = ("hull=tin engines=ion", "hull=steel engines=ion a=1 b=2 c=3 d=4")
+  monday = nested("backup/mon", [grown, small])
+  text = report_on("{monday} " + nested("backup/tue", ["", monday]))
+  expect text.contains("1 redundant, 0 to keep") and text.contains("  backup/mon/hull\n")
+}
+
 test "no name can steer the terminal, in any section" {
   same = "a=1 b=2 c=3"
   words = nested("old#", ["{same} body#=steel", "{same} hull#=steel", same])
