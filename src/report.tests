@@ -166,3 +166,37 @@ test "in a branching nest, the report leads to each level and says what a plain 
   expect rows_of(text, "Verdicts") == verdicts
   expect rows_of(text, "Work with no copy higher up") == work
 }
+
+// Before each backup, the hull is replaced and the project grows by some files.
+data Day { hull: Hull, new_files: u8 }
+type Days = List<Day> where 1 <= it.size <= 5
+
+test "a backup's work that the project lacks is pointed out, whichever backups are levels" (
+  days: Days,
+  today: Hull,
+) {
+  var files = Map<Text, Text>.of_pairs([("engines", "ion")])
+  for number, day in days {
+    files["hull"] = day.hull.name
+    for added in 0..day.new_files % 8 { files["part{number}-{added}"] = "bolt{number}-{added}" }
+    for (path, text) in files.map((path, text) => ("backup/day{number}/{path}", text)) {
+      files[path] = text
+    }
+  }
+
+  files["hull"] = today.name
+  text = report_on(files.map((path, text) => "{path}={text}").join(" "))
+  if text.contains("so keep all of it") { return }
+
+  // Someone saves each file that the report points out, and then removes backup/.
+  folders = folders_in(text)
+  var saved: List<Text> = [today.name]
+  for title in ["Work with no copy higher up", "Beside the copies, but not in one, so keep it"] {
+    for (number, row) in rows_of(text, title) {
+      path = row.words().last() else panic("a row ends with a path")
+      saved.push(files[folders[number] + path])
+    }
+  }
+
+  expect days.all(day => saved.has(day.hull.name))
+}
