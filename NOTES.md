@@ -20,6 +20,7 @@
 - A folder that isn't taken for a copy is part of the level around it. So are the folders on the way to a copy, such as backup/.
 - Copies may have different names, and may be side by side. They're numbered by generation, and "higher up" means a lower number.
 - Level 0 is always kept. Its files are listed as unique work only if no other level has them.
+- "Beside the copies" covers the first folder of each route from level 0, such as old/ in old/2026/ship. It gives one path for each content that level 0 has only there.
 - Only contents are compared. Times, modes, owners, extended attributes and empty folders don't keep a level, and any empty file is a copy of any other.
 - A symbolic link is compared by the text of its target, and only with other links. FOLDER itself may be a link.
 - A pipe, a socket, a device, a file that changed while it was being compared, and a folder that's mounted in the tree a second time aren't compared. Each keeps its level, and makes the exit code 1.

@@ -10,6 +10,7 @@ pub fn report(survey: Survey) -> Text {
   if survey.nest.levels.size > 1 {
     text += section("Nesting", by_level(survey, number => [whereabouts(survey, number)]))
     text += section("Verdicts", by_level(survey, number => verdict_cells(survey, number)))
+    text += section("Beside the copies, but not in one, so keep it", work_beside_copies(survey))
 
     homes = versions.homes_of(survey)
     text += section("Work with no copy higher up", unique_work(survey, homes))
@@ -83,6 +84,11 @@ fn verdict_cells(survey: Survey, number: Size) -> List<Text> {
     ]
     :kept => ["keep", "has work that's nowhere higher up"]
   }
+}
+
+fn work_beside_copies(survey: Survey) -> List<List<Text>> {
+  paths = versions.work_beside_copies(survey).map(path => shown(survey.paths.text(path)))
+  paths.sorted().map(path => ["level 0", path])
 }
 
 fn unique_work(survey: Survey, homes: Map<ContentId, Home>) -> List<List<Text>> {

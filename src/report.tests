@@ -57,6 +57,12 @@ test "an old hull is shown even if its backup is too small to be taken for a cop
   expect text.contains("1 redundant, 0 to keep") and text.contains("  backup/mon/hull\n")
 }
 
+test "what's beside the copies is listed once, and only if the rest of level 0 lacks it" {
+  files = "hull=steel art/old/logo=comet old/2026/x/hull=steel old/a#=diary old/2026/b=diary"
+  text = report_on(nested("old/2026/ship", [files, files]).replace("#", "\u{1b}"))
+  expect rows_of(text, "Beside the copies, but not in one, so keep it") == [(0, `old/a\x1b`)]
+}
+
 test "no name can steer the terminal, in any section" {
   same = "a=1 b=2 c=3"
   words = nested("old#", ["{same} body#=steel", "{same} hull#=steel", same])

@@ -32,6 +32,18 @@ pub fn Paths.text(self, id: PathId) -> Text {
   names.reversed().join("/")
 }
 
+// Says for each path whether it's inside one of these folders, which are at the top of a level.
+pub fn Paths.are_inside(self, folders: Set<Text>) -> SideTable<PathId, Bool> {
+  var is_inside = SideTable<PathId, Bool>.filled(@steps, false)
+  for id: PathId, step in @steps {
+    parent = step.parent else continue  // A parent comes before the paths in it.
+    above = @steps[parent]
+    is_inside[id] = if above.parent is none { folders.has(above.name) } else { is_inside[parent] }
+  }
+
+  is_inside
+}
+
 pub data OwnFile { path: PathId, file: File }
 
 // The lists have an item for each level.

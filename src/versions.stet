@@ -26,6 +26,29 @@ pub fn homes_of(survey: Survey) -> Map<ContentId, Home> {
   homes
 }
 
+// A folder such as backup/ is part of level 0, and so is a backup in it that wasn't taken for a
+// copy. Returns a path to each content that level 0 has only in such folders.
+pub fn work_beside_copies(survey: Survey) -> List<PathId> {
+  var backup_folders = Set<Text>()
+  for level in survey.nest.levels {
+    if level.outer == 0 and level.route.cut('/') is (first, some(_)) { backup_folders.add(first) }
+  }
+
+  is_beside = survey.paths.are_inside(backup_folders)
+  var beside = Map<ContentId, PathId>(), elsewhere = Set<ContentId>()
+  for own in survey.files[0] {
+    :compared(content) = own.file else continue
+    if not is_beside[own.path] {
+      elsewhere.add(content)
+    } else if not beside.has(content) {
+      beside[content] = own.path
+    }
+  }
+
+  beside.retain((content, _) => not elsewhere.has(content))
+  beside.values()
+}
+
 pub fn histories_of(survey: Survey, homes: Map<ContentId, Home>) -> List<History> {
   var holders = Map<PathId, Map<ContentId, List<Size>>>()
   for level, files in survey.files {
