@@ -120,3 +120,14 @@ test "a file that was moved doesn't make a copy unless the nest goes on below" {
   levels: List<Str> = ["body/hull=steel drive/engines=ion", ship, each("", "menu=soup")]
   expect copies(nested("old", levels)) == []
 }
+
+// The files that an editor saves, under new names each day.
+fn autosaves(day: Int, count: Int) -> Text {
+  List.filled_by(count, number => "autosave/{day}-{number}=draft{day}-{number}").join(" ")
+}
+
+test "a nest is found even if most of each level's names are its own" {
+  levels = List.filled_by(4, day => "{ship} {autosaves(day, 10)}")
+  words = nested("old/ship", levels.map(level => level[..]))
+  expect copies(words) == ["old/ship in 0", "old/ship in 1", "old/ship in 2"]
+}
