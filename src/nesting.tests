@@ -131,3 +131,30 @@ test "a nest is found even if most of each level's names are its own" {
   words = nested("old/ship", levels.map(level => level[..]))
   expect copies(words) == ["old/ship in 0", "old/ship in 1", "old/ship in 2"]
 }
+
+table Route | path: Str {
+  namesake  | "ship"
+  plain     | "backup"
+  two_steps | "backup/ship"
+}
+
+// The project on one day. Its hull and engines may be edited, and its logo never is.
+data Day { hull: u8, engines: u8, autosaves: u8 }
+
+fn Day.words(self, number: Int) -> Text {
+  "hull={@hull % 3} parts/engines={@engines % 3} logo=comet {autosaves(number, @autosaves % 16)}"
+}
+
+fn expect_a_level_each(route: Route, generations: [Text]) {
+  words = nested(route.path, generations.map(each => each[..]))
+  expect copies(words) == List.filled_by(generations.size - 1, outer => "{route.path} in {outer}")
+}
+
+type Days = List<Day> where 3 <= it.size <= 8
+
+test "three or more generations with a file in common are each a level, whatever else they hold" (
+  route: Route,
+  days: Days,
+) {
+  expect_a_level_each(route, List.filled_by(days.size, number => days[number].words(number)))
+}
