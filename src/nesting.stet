@@ -204,7 +204,8 @@ fn find_candidates(tree: Tree) -> List<Candidate> {
 
     outer_root = candidates[outer].root
     route = trail[tree.folders[outer_root].depth..]
-    shares_bytes = match compare(tree, outer_root, id, route) {
+    route_led_to_outer = tree.follow(candidates[candidates[outer].outer].root, route) == outer_root
+    shares_bytes = match compare(tree, outer_root, id, route, route_led_to_outer) {
       :unlike => continue
       :same_layout => false
       :same_bytes => true
@@ -238,7 +239,13 @@ fn find_repeated_file_names(tree: Tree) -> SideTable<FolderId, Bool> {
 type Likeness = unlike | same_layout | same_bytes
 
 // `route` leads from `outer` down to `inner`.
-fn compare(tree: Tree, outer: FolderId, inner: FolderId, route: [Str]) -> Likeness {
+fn compare(
+  tree: Tree,
+  outer: FolderId,
+  inner: FolderId,
+  route: [Str],
+  route_led_to_outer: Bool,
+) -> Likeness {
   proved require outer < inner
 
   claim if result is :same_bytes { shares_work(tree, outer, inner) }
@@ -250,12 +257,23 @@ fn compare(tree: Tree, outer: FolderId, inner: FolderId, route: [Str]) -> Likene
     return if overlap.identical_files > 0 { :same_bytes } else { :same_layout }
   }
 
+  // Most names may change between two backups, as those of autosaves do. Then a file that stayed
+  // the same is enough, if the nest goes on above or below by the same route.
+  if overlap.identical_files > 0 and (route_led_to_outer or is_copied_at(tree, inner, route)) {
+    return :same_bytes
+  }
+
   // If the project was reorganized between two backups, the layouts differ. But the nest goes on
   // below by the same route, and the files that were moved still have their bytes.
   was_reorganized = next is some(innermost)
     and overlap_of(tree, inner, innermost, route).looks_like_copy(true)
     and contents_between(tree, outer, inner).has_any(contents_between(tree, inner, innermost))
   if was_reorganized { :same_bytes } else { :unlike }
+}
+
+// Whether the folder at `route` in this one has an identical file at the same path.
+fn is_copied_at(tree: Tree, id: FolderId, route: [Str]) -> Bool {
+  tree.follow(id, route) is some(next) and overlap_of(tree, id, next, route).identical_files > 0
 }
 
 spec fn has_proven_route(candidates: [Candidate], candidate: Candidate) -> Bool {
