@@ -158,3 +158,8 @@ test "three or more generations with a file in common are each a level, whatever
 ) {
   expect_a_level_each(route, List.filled_by(days.size, number => days[number].words(number)))
 }
+
+test "the nest is followed across a fresh start of the project" {
+  words = nested("backup/ship", ["sail=silk", "sail=silk", ship, ship, ship])
+  expect copies(words) == [0, 1, 2, 3].map(outer => "backup/ship in {outer}")
+}
