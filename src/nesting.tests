@@ -163,3 +163,35 @@ test "the nest is followed across a fresh start of the project" {
   words = nested("backup/ship", ["sail=silk", "sail=silk", ship, ship, ship])
   expect copies(words) == [0, 1, 2, 3].map(outer => "backup/ship in {outer}")
 }
+
+// The project is begun again for each era, and may be backed up once before that, while it's
+// empty or is something else altogether.
+type Interlude = empty | false_start
+type EraDays = List<Day> where 2 <= it.size <= 3
+data Era { interlude: Interlude?, days: EraDays }
+type Eras = List<Era> where 1 <= it.size <= 3
+
+test "each generation is a level, however often the project was begun again" (
+  route: Route,
+  latest: Days,
+  eras: Eras,
+  is_top_new: Bool,
+) {
+  // Where the copy isn't named after the project, a new top looks like any folder around a nest.
+  var generations: List<Text> = if is_top_new and route is not :plain { ["plan=new"] } else { [] }
+  for day in latest { generations.push(day.words(generations.size)) }
+  for number, era in eras {
+    match era.interlude {
+      some(:empty) => generations.push("")
+      some(:false_start) => generations.push("idea{number}=idea{number}")
+      none => {}
+    }
+
+    for day in era.days {
+      files = day.words(generations.size).words().map(word => "era{number}-{word}-era{number}")
+      generations.push(files.join(" "))
+    }
+  }
+
+  expect_a_level_each(route, generations)
+}
