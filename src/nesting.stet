@@ -207,7 +207,7 @@ fn find_candidates(tree: Tree) -> List<Candidate> {
     route_led_to_outer = tree.follow(candidates[candidates[outer].outer].root, route) == outer_root
     shares_bytes = match compare(tree, outer_root, id, route, route_led_to_outer) {
       :unlike => continue
-      :same_layout => false
+      :same_layout | :leads_to_copies => false
       :same_bytes => true
     }
 
@@ -236,7 +236,7 @@ fn find_repeated_file_names(tree: Tree) -> SideTable<FolderId, Bool> {
   has_one
 }
 
-type Likeness = unlike | same_layout | same_bytes
+type Likeness = unlike | leads_to_copies | same_layout | same_bytes
 
 // `route` leads from `outer` down to `inner`.
 fn compare(
@@ -251,24 +251,29 @@ fn compare(
   claim if result is :same_bytes { shares_work(tree, outer, inner) }
 
   next = tree.follow(inner, route)
-  name_repeats = next is not none or tree.folders[inner].name == tree.folders[outer].name
+  is_namesake = tree.folders[inner].name == tree.folders[outer].name
   overlap = overlap_of(tree, outer, inner, route)
-  if overlap.looks_like_copy(name_repeats) {
+  if overlap.looks_like_copy(is_namesake or next is not none) {
     return if overlap.identical_files > 0 { :same_bytes } else { :same_layout }
   }
 
+  // One backup that has nothing in common with either neighbor doesn't end the nest.
+  goes_on =
+    next is some(below) and (is_copied_at(tree, inner, route) or is_copied_at(tree, below, route))
+
   // Most names may change between two backups, as those of autosaves do. Then a file that stayed
   // the same is enough, if the nest goes on above or below by the same route.
-  if overlap.identical_files > 0 and (route_led_to_outer or is_copied_at(tree, inner, route)) {
-    return :same_bytes
-  }
+  if overlap.identical_files > 0 and (route_led_to_outer or goes_on) { return :same_bytes }
 
   // If the project was reorganized between two backups, the layouts differ. But the nest goes on
   // below by the same route, and the files that were moved still have their bytes.
   was_reorganized = next is some(innermost)
     and overlap_of(tree, inner, innermost, route).looks_like_copy(true)
     and contents_between(tree, outer, inner).has_any(contents_between(tree, inner, innermost))
-  if was_reorganized { :same_bytes } else { :unlike }
+  if was_reorganized { return :same_bytes }
+
+  // If the project was begun again, only the name is left, and the copies inside are the proof.
+  if is_namesake and goes_on { :leads_to_copies } else { :unlike }
 }
 
 // Whether the folder at `route` in this one has an identical file at the same path.
