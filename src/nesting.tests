@@ -195,3 +195,9 @@ test "each generation is a level, however often the project was begun again" (
 
   expect_a_level_each(route, generations)
 }
+
+test "a package that's inside a folder of its own name isn't a copy, even once it's backed up" {
+  project = "{ship} lib/init=outer lib/lib/init=inner"
+  expect copies(project) == []
+  expect copies(nested("backup/ship", [project, project])) == ["backup/ship in 0"]
+}
