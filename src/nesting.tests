@@ -201,3 +201,28 @@ test "a package that's inside a folder of its own name isn't a copy, even once i
   expect copies(project) == []
   expect copies(nested("backup/ship", [project, project])) == ["backup/ship in 0"]
 }
+
+const project_paths: List<Text> = [
+  "init", "readme", "lib/init", "lib/readme", "lib/lib/init", "lib/lib/lib/init", "art/lib/init",
+  "art/lib/art/lib/init",
+]
+
+// What a project has at a path.
+type Filling = nothing | empty_file | own_text | common_text
+
+test "backing a project up adds the backups as levels, and none of its own folders" (
+  route: Route,
+  fillings: [Filling; 8],
+) {
+  var project = "hull=steel"
+  for at, path in project_paths {
+    match fillings[at] {
+      :nothing => {}
+      :empty_file => project.add(" {path}=")
+      :own_text => project.add(" {path}={at}")
+      :common_text => project.add(" {path}=common")
+    }
+  }
+
+  if copies(project) == [] { expect_a_level_each(route, [project, project, project]) }
+}
