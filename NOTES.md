@@ -18,7 +18,7 @@
 - Such a folder is a copy if a nonempty file is identical at the same path, if another copy has that proof at the same route, or if a copy is inside it.
 - A folder with another layout is a copy only in these cases:
   - Most names changed. It has a nonempty file that's identical at the same path, and either the same route led to the level around it, or the nest goes on below it. The nest goes on if one of the next two folders at that route has such a file in common with the one before.
-  - The project was reorganized. It shares a file's bytes with the level around it, and is laid out like the folder at the same route inside it.
+  - The project was reorganized. It shares a file's bytes with the level around it, not counting what may be that level's other backups, and is laid out like the folder at the same route inside it.
   - The project was begun again. It has the same name as the level around it, and the nest goes on below it.
 - A folder that isn't taken for a copy is part of the level around it. So are the folders on the way to a copy, such as backup/.
 - Copies may have different names, and may be side by side. They're numbered by generation, and "higher up" means a lower number.

@@ -110,6 +110,7 @@ pub fn Overlap.looks_like_copy(self, name_repeats: Bool) -> Bool {
 }
 
 // Returns what the files below `outer` hold, wherever they are, leaving out those below `inner`.
+// It leaves out what may be a backup of `outer` too, since that has the bytes of any subfolder.
 pub fn contents_between(tree: Tree, outer: FolderId, inner: FolderId) -> Set<ContentId> {
   proved require outer <= inner
 
@@ -128,7 +129,7 @@ pub fn contents_between(tree: Tree, outer: FolderId, inner: FolderId) -> Set<Con
       }
     }
 
-    if id == inner { continue }
+    if id == inner or (id != outer and may_be_backup(tree, outer, id)) { continue }
     for _, subfolder in tree.folders[id].subfolders { folders.push(subfolder) }
     for _, file in tree.folders[id].files {
       if file is :compared(content) and has_bytes(tree, content) {
@@ -139,6 +140,11 @@ pub fn contents_between(tree: Tree, outer: FolderId, inner: FolderId) -> Set<Con
   }
 
   contents
+}
+
+fn may_be_backup(tree: Tree, outer: FolderId, id: FolderId) -> Bool {
+  overlap = overlap_of(tree, outer, id, [])
+  overlap.identical_files > 0 or overlap.looks_like_copy(true)
 }
 
 // Empty files are all alike, and so are many links, so neither shows that anything was copied.
