@@ -1,0 +1,31 @@
+#!/usr/bin/env python3
+"""Checks that the survey's time grows in step with the depth, whether or not it finds a nest."""
+import resource
+
+from nests import expect, nest, survey
+
+
+def seconds(route, count, files_of):
+    """Returns the processor time that a survey spends in its own code."""
+    with nest(route, count, lambda level: files_of(level, count)):
+        before = resource.getrusage(resource.RUSAGE_CHILDREN).ru_utime
+        code, _, errors = survey()
+        after = resource.getrusage(resource.RUSAGE_CHILDREN).ru_utime
+    expect((code, errors), (0, ""))
+    return after - before
+
+
+def logbook(level, count):
+    """Each level has its own notes, and three names of its own."""
+    return {"notes": f"day {level}", f"a{level}": "", f"b{level}": "", f"c{level}": ""}
+
+
+SHAPES = [("ship", logbook)]
+
+# Ten times the depth should take ten times as long. It takes a hundred if the time is quadratic.
+slow = []
+for route, files_of in SHAPES:
+    shallow, deep = (seconds(route, count, files_of) for count in (2000, 20000))
+    if deep > 25 * shallow + 0.5:
+        slow.append(f"{files_of.__name__}: {shallow:.2f} s and then {deep:.2f} s")
+expect(slow, [])
