@@ -20,7 +20,33 @@ def logbook(level, count):
     return {"notes": f"day {level}", f"a{level}": "", f"b{level}": "", f"c{level}": ""}
 
 
-SHAPES = [("ship", logbook)]
+def bare(level, count):
+    """Only the top and the bottom have a file."""
+    return {"hull": f"day {level}"} if level in (0, count - 1) else {}
+
+
+def diary(level, count):
+    """Every level has the same layout, and no bytes in common."""
+    return {"notes": f"day {level}"}
+
+
+def packaged(level, count):
+    """A real nest, with another repeated name in each level."""
+    return {"hull": "steel", "lib/init": "outer", "lib/lib/init": "inner"}
+
+
+def alternating(level, count):
+    """A real nest, whose project is reorganized after every second backup."""
+    return {f"body{level // 2}/hull": "steel"}
+
+
+SHAPES = [
+    ("ship", logbook),
+    ("backup/ship", bare),
+    ("old", diary),
+    ("old", packaged),
+    ("old", alternating),
+]
 
 # Ten times the depth should take ten times as long. It takes a hundred if the time is quadratic.
 slow = []
