@@ -20,6 +20,7 @@
   - Most names changed. It has a nonempty file that's identical at the same path, and either the same route led to the level around it, or the nest goes on below it. The nest goes on if one of the next two folders at that route has such a file in common with the one before.
   - The project was reorganized. It shares a file's bytes with the level around it, not counting what may be that level's other backups, and is laid out like the folder at the same route inside it.
   - The project was begun again. It has the same name as the level around it, and the nest goes on below it.
+- To judge a folder's likeness, the survey looks only 64 folders down into it, and notices a route's repeats only if the route has at most 64 folders. A level's verdict covers its files at any depth.
 - A folder that isn't taken for a copy is part of the level around it. So are the folders on the way to a copy, such as backup/.
 - Copies may have different names, and may be side by side. They're numbered by generation, and "higher up" means a lower number.
 - Level 0 is always kept. Its files are listed as unique work only if no other level has them.

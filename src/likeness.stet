@@ -1,6 +1,10 @@
 // Judges whether a folder looks like a copy of one above it, by laying one over the other.
 import ./tree { ContentId, FolderId, Tree }
 
+// How many folders down it looks to judge one folder. With no limit, each folder of a deep chain
+// would be compared all the way to the bottom.
+pub const lookahead = 64
+
 // Counts over the folders that are at the same path on both sides. A subfolder that only one side
 // has counts as one name, whatever its size, so the copies further in don't outweigh the project.
 pub data Overlap {
@@ -74,7 +78,9 @@ pub fn overlap_of(tree: Tree, outer: FolderId, inner: FolderId, route: [Str]) ->
         inner_folders -= 1  // This is where the next copy would be.
       } else {
         shared_folders += 1
-        pairs.push((twin, subfolder, if way_in == name[..] { rest[1..] } else { [] }))
+        if below.depth - tree.folders[inner].depth < lookahead {
+          pairs.push((twin, subfolder, if way_in == name[..] { rest[1..] } else { [] }))
+        }
       }
     }
 

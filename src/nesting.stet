@@ -1,5 +1,5 @@
 // Finds the levels: the project, and each copy of it that's somewhere inside.
-import ./likeness { contents_between, overlap_of, shares_work }
+import ./likeness { contents_between, lookahead, overlap_of, shares_work }
 import ./tree { FolderId, Tree, names_go_through }
 
 part proofs/nesting
@@ -178,7 +178,6 @@ fn find_candidates(tree: Tree) -> List<Candidate> {
     Candidate { root: tree.top(), outer: 0, generation: 0, route: "", shares_bytes: false },
   ]
   var enclosing = SideTable<FolderId, Size>.filled(tree.folders, 0)
-  is_worth_comparing = find_repeated_file_names(tree)
   var trail = List<Str>()  // the names from the top down to the folder
 
   for id: FolderId, folder in tree.folders {
@@ -200,11 +199,10 @@ fn find_candidates(tree: Tree) -> List<Candidate> {
 
     outer = enclosing[parent]
     enclosing[id] = outer
-    if not is_worth_comparing[id] { continue }
-
     outer_root = candidates[outer].root
     route = trail[tree.folders[outer_root].depth..]
-    route_led_to_outer = tree.follow(candidates[candidates[outer].outer].root, route) == outer_root
+    route_led_to_outer =
+      next_at(tree, candidates[candidates[outer].outer].root, route) == outer_root
     shares_bytes = match compare(tree, outer_root, id, route, route_led_to_outer) {
       :unlike => continue
       :same_layout | :leads_to_copies => false
@@ -217,23 +215,6 @@ fn find_candidates(tree: Tree) -> List<Candidate> {
   }
 
   candidates
-}
-
-// Says for each folder whether some file below it has a name that another file has too. A copy
-// needs that, and comparing every folder of a deep chain that has none would take very long.
-fn find_repeated_file_names(tree: Tree) -> SideTable<FolderId, Bool> {
-  var counts = Map<Text, Int>()
-  for folder in tree.folders {
-    for name, _ in folder.files { counts.increment(name) }
-  }
-
-  var has_one = SideTable<FolderId, Bool>.filled(tree.folders, false)
-  for id: FolderId, folder in reverse tree.folders {
-    if folder.files.any((name, _) => counts[name] > 1) { has_one[id] = true }
-    if has_one[id] and folder.parent is some(parent) { has_one[parent] = true }
-  }
-
-  has_one
 }
 
 type Likeness = unlike | leads_to_copies | same_layout | same_bytes
@@ -250,7 +231,7 @@ fn compare(
 
   claim if result is :same_bytes { shares_work(tree, outer, inner) }
 
-  next = tree.follow(inner, route)
+  next = next_at(tree, inner, route)
   is_namesake = tree.folders[inner].name == tree.folders[outer].name
   overlap = overlap_of(tree, outer, inner, route)
   if overlap.looks_like_copy(is_namesake or next is not none) {
@@ -276,9 +257,14 @@ fn compare(
   if is_namesake and goes_on { :leads_to_copies } else { :unlike }
 }
 
+// Returns the folder at `route` in this one, unless that's too far ahead to look.
+fn next_at(tree: Tree, id: FolderId, route: [Str]) -> FolderId? {
+  if route.size <= lookahead { tree.follow(id, route) } else { none }
+}
+
 // Whether the folder at `route` in this one has an identical file at the same path.
 fn is_copied_at(tree: Tree, id: FolderId, route: [Str]) -> Bool {
-  tree.follow(id, route) is some(next) and overlap_of(tree, id, next, route).identical_files > 0
+  next_at(tree, id, route) is some(next) and overlap_of(tree, id, next, route).identical_files > 0
 }
 
 spec fn has_proven_route(candidates: [Candidate], candidate: Candidate) -> Bool {

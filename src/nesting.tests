@@ -226,3 +226,12 @@ test "backing a project up adds the backups as levels, and none of its own folde
 
   if copies(project) == [] { expect_a_level_each(route, [project, project, project]) }
 }
+
+test "a copy is known by files up to 64 folders down, and is found at any depth" {
+  project = List.filled_by(64, depth => "part{depth}/").join("") + "hull=steel"
+  expect copies(nested("ship", [project, project])) == ["ship in 0"]
+  expect copies(nested("ship", ["body/{project}", "body/{project}"])) == []
+
+  route = List.filled_by(100, depth => "old{depth}").join("/")
+  expect copies(nested(route, [ship, ship, ship])) == ["{route} in 0", "{route} in 1"]
+}
