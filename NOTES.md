@@ -3,6 +3,9 @@
 ## Open questions about the spec
 - **Does a copy under another name count?** Yes. If hull.txt in one level has the same bytes as old/hull.bak in a kept level, it has a copy. The report names that copy.
 - **What does prove a nested copy?** A matching layout, and a file with the same bytes at the same path. So a nest in which every file differs in every level is reported as a lookalike, and all of it is kept.
+- **Should a lone folder with the project's name need more than one identical file?** Today one is enough, if half of the smaller side's names match. So a library's include/ inside another include/ can be a level, and be called safe to remove if its files are all elsewhere. So can a subfolder that's nested four or more deep in itself. Asking for more would miss a backup that was cut short or much edited.
+- **Should more of the doubtful copies be levels?** These aren't, and stay part of the level around them: a backup under a name of its own from when the project was much smaller, a single copy in which most names changed, two backups in a row that share nothing with their neighbors, and the newest backup of a project that was just begun again, unless it has the project's name. Each looks like a folder that's in use. Nothing in them is called redundant at level 0, but their files aren't lined up with the project's.
+- **Should anything but contents keep a level?** Today a level is safe to remove even if it alone has a script's executable bit, an empty folder or an empty file's name, or if a link in a kept level points into it. The spec speaks only of bytes.
 - **Does "untangles" mean changing anything?** No. The spec calls it a survey, so it only reads.
 
 ## Rules that must always hold
