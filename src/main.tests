@@ -176,3 +176,32 @@ test "a file that's written to while it's being read is reported" with scenarios
     expect outcomes == [(0, false), (1, false), (0, true)]
   })
 }
+
+test "a package that's named after its project isn't called safe to remove" with scenarios {
+  project = "LICENSE=LICENSE README=README setup.py=setup.py build/lib/ship/main.py=main.py"
+  with_ship("{project} ship/LICENSE=LICENSE ship/main.py=main.py", () => {
+    expected = """
+      Found 6 files in 5 folders, 3 deep.
+      The project holds 1 nested copy of itself: 1 redundant, 0 to keep.
+
+      Nesting
+        level 0  the project itself
+        level 1  ship in the level before
+
+      Verdicts
+        level 0  keep       the project itself
+        level 1  redundant  but check first: it may be a folder in use
+
+      Work with no copy higher up
+        level 0  only here  README
+        level 0  only here  setup.py
+
+      Versions of main.py
+        7 bytes  kept in level 0 as build/lib/ship/main.py  found in level 1
+
+      4 files have no version but the one in level 0.
+
+      """
+    expect run_command("ship") == CommandResult { stdout: expected }
+  })
+}
