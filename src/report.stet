@@ -1,5 +1,6 @@
 // Writes the survey out for a person to read.
 import unicode
+import ./doubt { is_doubtful }
 import ./survey { Survey }
 import ./tree { Content, ContentId, Problem }
 import ./versions { History, Home }
@@ -71,6 +72,12 @@ fn whereabouts(survey: Survey, number: Size) -> Text {
 }
 
 fn verdict_cells(survey: Survey, number: Size) -> List<Text> {
+  // A level is called safe to remove just if removing it loses nothing, and it isn't doubtful.
+  claim result.has("safe to remove, with all that's inside")
+    == (survey.verdicts[number] is :redundant
+      and survey.is_removable[number]
+      and not is_doubtful(survey.tree, survey.nest.levels, number))
+
   match survey.verdicts[number] {
     :redundant if survey.is_removable[number] => [
       "redundant",

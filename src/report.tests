@@ -206,3 +206,69 @@ test "a backup's work that the project lacks is pointed out, whichever backups a
 
   expect days.all(day => saved.has(day.hull.name))
 }
+
+table Namesake | route: Str {
+  direct       | "ship"
+  in_old       | "old/ship"
+  far_down     | "art/2026/ship"
+}
+
+// What a folder has under one of the project's names.
+type Entry = nothing | same_file | empty_file | folder
+
+// A folder that's named like the project, inside one of those that were made before it.
+data Drawn { inside: u8, place: Namesake, entries: [Entry; 4] }
+type Drawing = List<Drawn> where 1 <= it.size <= 6
+
+fn names_in(folder: Str, paths: [Text]) -> Set<Text> {
+  Set.of(paths.filter_map(path => "{(try path.strip_prefix(folder)).cut('/').0}"))
+}
+
+test "a level is called safe to remove only if its nest begins with most of the project's names" (
+  top: [Entry; 4],
+  drawing: Drawing,
+) {
+  var drawn = Map<Text, [Entry; 4]>.of_pairs([("", top)])
+  for each in drawing {
+    outer = drawn.keys()[each.inside % drawn.size]
+    drawn["{outer}{each.place.route}/"] = each.entries
+  }
+
+  var files = Map<Text, Text>()
+  for at, entries in drawn {
+    files["{at}license"] = "mit"
+    for index, name in ["hull", "keel", "mast", "art"] {
+      path = "{at}{name}"
+      match entries[index] {
+        :nothing => {}
+        :folder => files["{path}/license"] = "mit"
+        _ if drawn.keys().any(inner => inner.starts_with("{path}/")) => {}
+        :same_file => files[path] = "mit"
+        :empty_file => files[path] = ""
+      }
+    }
+  }
+
+  text = report_on(files.map((path, text) => "{path}={text}").join(" "))
+  (folders, verdicts) = (folders_in(text), rows_of(text, "Verdicts"))
+  var names = names_in("", files.keys())
+  names.retain(name => not folders.any(folder => folder.starts_with("{name}/")))
+
+  for (number, verdict) in verdicts {
+    if verdict.starts_with("keep") { continue }
+    first = folders[1..].first_where(outer => folders[number].starts_with(outer))
+      else panic("a folder is within itself")
+    holds_a_kept_level = verdicts.any(((inner, row)) => {
+      row.starts_with("keep") and folders[inner].starts_with(folders[number])
+    })
+
+    expect verdict
+      == if holds_a_kept_level {
+        "redundant but don't remove it: a kept level is inside"
+      } else if 2 * names.intersection(names_in(first, files.keys())).size > names.size {
+        "redundant safe to remove, with all that's inside"
+      } else {
+        "redundant but check first: it may be a folder in use"
+      }
+  }
+}
