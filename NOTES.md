@@ -15,6 +15,8 @@
 4. A repeated folder name alone never proves a nested copy.
 5. Neither the length of a path nor a small limit on open files stops the descent.
 6. The survey changes nothing, and never follows a link out of the project.
+7. A doubtful level, as README.md defines it, is never called safe to remove, however deep it is.
+8. Removing everything that's called safe to remove, all at once, loses no work.
 
 ## Other rules
 - A folder is laid out like the level around it if they share a file's path, and enough of their names match. If the folder's name or route repeats, that's half of the smaller side's names. If not, it's most of the larger side's, and a third of the shared files must be identical.

@@ -79,11 +79,15 @@ fn verdict_cells(survey: Survey, number: Size) -> List<Text> {
       and not is_doubtful(survey.tree, survey.nest.levels, number))
 
   match survey.verdicts[number] {
-    :redundant if survey.is_removable[number] => [
+    :redundant if not survey.is_removable[number] => [
       "redundant",
-      "safe to remove, with all that's inside",
+      "but don't remove it: a kept level is inside",
     ]
-    :redundant => ["redundant", "but don't remove it: a kept level is inside"]
+    :redundant if survey.is_doubtful[number] => [
+      "redundant",
+      "but check first: it may be a folder in use",
+    ]
+    :redundant => ["redundant", "safe to remove, with all that's inside"]
     :kept if number == 0 => ["keep", "the project itself"]
     :kept if survey.files[number].any(own => own.file is :unchecked(_)) => [
       "keep",

@@ -1,4 +1,5 @@
 // Lines the levels up: which files each one holds, at which paths, and what that means for it.
+import ./doubt
 import ./nesting { Level, Nest, is_nest_of, owns }
 import ./tree { ContentId, File, FolderId, Tree }
 import ./verdicts { Holdings, Verdict }
@@ -54,8 +55,13 @@ pub type Survey {
   // A level's own files are those that aren't in a level inside it.
   pub readonly files: List<List<OwnFile>>,
   pub readonly verdicts: List<Verdict>,
+  // Whether the level's whole folder could go with no work lost. It may still be in use.
   pub readonly is_removable: List<Bool>,
+  pub readonly is_doubtful: List<Bool>,
 }
+  claim every number, doubted in @is_doubtful {
+    doubted == doubt.is_doubtful(@tree, @nest.levels, number)
+  }
 
 // Whether a folder that's part of level `number` has such a file.
 spec fn Survey.level_has(self, number: Int, file: File) -> Bool {
@@ -105,6 +111,7 @@ pub fn Survey.of(take tree: Tree) -> Survey {
   claim result.files.size == result.nest.levels.size
     and result.verdicts.size == result.nest.levels.size
     and result.is_removable.size == result.nest.levels.size
+    and result.is_doubtful.size == result.nest.levels.size
 
   // Every folder is part of exactly one level, and a level has just the files of its folders.
   claim every id: FolderId, _ in tree.folders { has_one_level(tree, result.nest.levels, id) }
@@ -143,7 +150,8 @@ pub fn Survey.of(take tree: Tree) -> Survey {
   holdings = List.filled_by(files.size, number => holdings_of(nest.levels[number], files[number]))
   judged = verdicts.judge(holdings)
   is_removable = verdicts.find_removable(holdings, judged)
-  survey = Survey { tree, nest, paths, files, verdicts: judged, is_removable }
+  is_doubtful = doubt.find_doubtful(tree, nest.levels)
+  survey = Survey { tree, nest, paths, files, verdicts: judged, is_removable, is_doubtful }
   proof holdings_match_the_tree(survey, holdings)
   proof nothing_is_lost(survey)
   survey

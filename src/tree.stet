@@ -98,6 +98,40 @@ pub fn Tree.follow(self, from: FolderId, names: [Str]) -> FolderId? {
   at
 }
 
+// Returns these folders, and every folder that has one of them anywhere inside.
+pub fn Tree.folders_around(self, ids: [FolderId]) -> Set<FolderId> {
+  claim every outer: FolderId {
+    result.has(outer) == any id in ids { @is_within(id, outer) }
+  }
+
+  var found = Set.of(ids)
+  for at: FolderId, folder in reverse @folders {
+    invariant every id in ids { found.has(id) }
+    invariant every outer in found {
+      any id in ids { @is_within(id, outer) }
+    }
+
+    invariant every done in found {
+      if Int(done) >= Int(at) and @above(done) is some(parent) { found.has(parent) }
+    }
+
+    if found.has(at) and folder.parent is some(parent) {
+      prove @is_within(at, parent)
+      found.add(parent)
+    }
+  }
+
+  prove every id in ids {
+    every outer: FolderId {
+      if @is_within(id, outer) { found.has(outer) }
+    }
+  } by {
+    passes_outward(self, found, id, outer)
+  }
+
+  found
+}
+
 // Whether the two have as many folders, at the same depths.
 pub spec fn Tree.has_shape_of(self, other: Tree) -> Bool {
   @folders.size == other.folders.size
@@ -161,4 +195,16 @@ pub proof fn within_is_transitive(tree: Tree, inner: FolderId, middle: FolderId,
   decreases Int(inner)
 
   if tree.above(inner) is some(parent) { within_is_transitive(tree, parent, middle, outer) }
+}
+
+// What passes from each folder to its parent, passes to all the folders around it.
+proof fn passes_outward(tree: Tree, marked: Set<FolderId>, inner: FolderId, outer: FolderId) {
+  require every id in marked {
+    if tree.above(id) is some(parent) { marked.has(parent) }
+  }
+
+  claim if marked.has(inner) and tree.is_within(inner, outer) { marked.has(outer) }
+  decreases Int(inner)
+
+  if tree.above(inner) is some(parent) { passes_outward(tree, marked, parent, outer) }
 }
