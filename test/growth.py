@@ -1,18 +1,12 @@
 #!/usr/bin/env python3
 """Checks that the survey's time grows in step with the depth, whether or not it finds a nest."""
-import resource
-
-from nests import expect, nest, survey
+from nests import expect, nest, timed_survey
 
 
 def seconds(route, count, files_of):
     """Returns the processor time that a survey spends in its own code."""
     with nest(route, count, lambda level: files_of(level, count)):
-        before = resource.getrusage(resource.RUSAGE_CHILDREN).ru_utime
-        code, _, errors = survey()
-        after = resource.getrusage(resource.RUSAGE_CHILDREN).ru_utime
-    expect((code, errors), (0, ""))
-    return after - before
+        return timed_survey()[1]
 
 
 def logbook(level, count):

@@ -64,5 +64,14 @@ def survey(open_files=None, inherited=0):
     return done.returncode, done.stdout, done.stderr
 
 
+def timed_survey():
+    """Returns the report on ./ship, and the processor time that the survey spent in its own code."""
+    before = resource.getrusage(resource.RUSAGE_CHILDREN).ru_utime
+    code, report, errors = survey()
+    after = resource.getrusage(resource.RUSAGE_CHILDREN).ru_utime
+    expect((code, errors), (0, ""))
+    return report, after - before
+
+
 def expect(actual, expected):
     assert actual == expected, f"expected {expected!r}\nbut got {actual!r}"
