@@ -9,15 +9,60 @@ def packages(number):
     return {f"{name}/init": f"outer {number}", f"{name}/{name}/init": f"inner {number}"}
 
 
-def seconds(width):
+def backed_up(number):
+    """The same in a project with a backup, so each file's bytes are somewhere else too."""
+    files = packages(number)
+    return files | {f"backup/ship/{path}": text for path, text in files.items()}
+
+
+def twins(number):
+    """Every package has the bytes of all the others, so each passes for a reorganized copy."""
+    return packages(number) | {f"p{number}/init": "common"}
+
+
+def shelved(number):
+    """The bytes are shared only within old/, which may be a backup, so they prove nothing."""
+    route = f"old/p{number}"
+    return {"old/hull": "tin", f"{route}/init": "common", f"{route}/{route}/init": f"inner {number}"}
+
+
+def interleaved(number):
+    """Between each two packages there's a level, with a package of its own."""
+    level = {"hull": "steel"} | packages(0)
+    return packages(number) | {f"p{number}-old/ship/{path}": text for path, text in level.items()}
+
+
+def stubs(number):
+    """Many small levels, in a project with many names."""
+    return {f"note{number}": "", f"day{number}/ship/hull": "steel"}
+
+
+# Each shape comes with its greatest width, and the number of copies that it has at a width.
+SHAPES = [
+    (packages, 16000, lambda width: 0),
+    (backed_up, 5000, lambda width: 1),
+    (twins, 5000, lambda width: 2 * width),
+    (shelved, 8000, lambda width: 0),
+    (interleaved, 3000, lambda width: width),
+    (stubs, 8000, lambda width: width),
+]
+
+
+def seconds(files_of, width, copies):
     files = {"hull": "steel"}
     for number in range(width):
-        files.update(packages(number))
+        files.update(files_of(number))
     with nest("", 1, lambda _: files):
         report, spent = timed_survey()
-    expect(report.splitlines()[1], "No nested copy of this folder was found, so keep all of it.")
+    answer = f"The project holds {copies:,} nested" if copies else "No nested copy"
+    expect(report.splitlines()[1][: len(answer)], answer)
     return spent
 
 
-narrow, wide = seconds(1600), seconds(16000)
-assert wide <= 25 * narrow + 0.5, f"{narrow:.2f} s and then {wide:.2f} s"
+# Ten times the width should take ten times as long. It takes a hundred if the time is quadratic.
+slow = []
+for files_of, most, copies in SHAPES:
+    narrow, wide = (seconds(files_of, width, copies(width)) for width in (most // 10, most))
+    if wide > 25 * narrow + 0.5:
+        slow.append(f"{files_of.__name__}: {narrow:.2f} s and then {wide:.2f} s")
+expect(slow, [])
