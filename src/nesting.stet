@@ -1,6 +1,6 @@
 // Finds the levels: the project, and each copy of it that's somewhere inside.
 import ./likeness { contents_between, lookahead, overlap_of, shares_work }
-import ./tree { FolderId, Tree, names_go_through }
+import ./tree { Ends, FolderId, Tree, names_go_through }
 
 part proofs/nesting
 
@@ -15,7 +15,7 @@ pub data Nest {
 }
 
 // A folder that may be a copy of the candidate `outer`, which is the nearest one above it.
-data Candidate { root: FolderId, outer: Size, generation: Size, route: Text, shares_bytes: Bool }
+data Candidate { root: FolderId, outer: Size, route: Text, shares_bytes: Bool }
 
 // Whether a folder is part of level `number`: it's in that level, and in no level inside that one.
 pub spec fn owns(tree: Tree, levels: [Level], number: Int, id: FolderId) -> Bool {
@@ -78,20 +78,19 @@ pub fn find_levels(tree: Tree) -> Nest {
 
   candidates = find_candidates(tree)
   is_proven = find_proven(candidates)
-  order = by_generation(candidates)
   prove every at, each in candidates {
     if is_proven[at] { is_proven[each.outer] }
   }
 
   var nest = Nest { levels: [Level { root: tree.top(), outer: none, route: "" }], lookalikes: [] }
   var numbers = Map<Size, Size>.of_pairs([(0, 0)])
-  for turn, at in order {
+  for at in 1..candidates.size {
     invariant is_numbering(candidates, is_proven, numbers, nest.levels)
-    invariant every done in 0..turn {
-      if is_proven[order[done]] { numbers.has(order[done]) }
+    invariant every done in 1..at {
+      if is_proven[done] { numbers.has(done) }
     }
 
-    invariant every later in turn..order.size { not numbers.has(order[later]) }
+    invariant every done, _ in numbers { done < at }
 
     candidate = candidates[at]
     outer = numbers.get(candidate.outer) else continue  // It's inside a lookalike.
@@ -104,35 +103,9 @@ pub fn find_levels(tree: Tree) -> Nest {
     }
   }
 
-  prove every at in 1..candidates.size { order.has(at) and (not is_proven[at] or numbers.has(at)) }
   proof levels_keep_their_places(tree, candidates, is_proven, numbers, nest.levels)
   proof levels_keep_their_evidence(tree, candidates, is_proven, numbers, nest.levels)
   nest
-}
-
-// Returns the positions of all the candidates but the top, each once, and each after its `outer`.
-fn by_generation(candidates: [Candidate]) -> List<Size> {
-  proved require every at in 1..candidates.size {
-    candidates[at].outer < at
-      and candidates[candidates[at].outer].generation < candidates[at].generation
-  }
-
-  claim every at in result { 1 <= at < candidates.size }
-  claim every at in 1..candidates.size { result.has(at) }
-  claim every turn, at in result {
-    every earlier in 0..turn { result[earlier] != at }
-  }
-
-  claim every turn, at in result {
-    candidates[at].outer == 0 or any earlier in 0..turn { result[earlier] == candidates[at].outer }
-  }
-
-  var order = List<Size>()
-  for at in 1..candidates.size { order.push(at) }
-  order.sort_by(at => candidates[at].generation)
-  prove every at in 1..candidates.size { order.has(at) }
-  prove every at in order { candidates[at].outer == 0 or order.has(candidates[at].outer) }
-  order
 }
 
 // Whether folder `id` is within `root`, with no candidate between them.
@@ -148,12 +121,11 @@ spec fn are_in_place(tree: Tree, candidates: [Candidate]) -> Bool {
     and Int(candidates[0].root) == 0
     and candidates[0].outer == 0
     and (every at, each in candidates {
-      every earlier in 0..at { candidates[earlier].root < each.root }
+      every earlier in 0..at { candidates[earlier].root != each.root }
     })
     and every at, each in candidates {
       if at > 0 {
         each.outer < at
-          and each.generation == candidates[each.outer].generation + 1
           and tree.above(each.root) is some(parent)
           and is_nearest(tree, candidates, candidates[each.outer].root, parent)
           and is_route(tree, each.route, candidates[each.outer].root, each.root)
@@ -170,51 +142,82 @@ spec fn share_as_marked(tree: Tree, candidates: [Candidate]) -> Bool {
   }
 }
 
+// The top is first, then the candidates in it, then the candidates in those, and so on.
 fn find_candidates(tree: Tree) -> List<Candidate> {
   claim are_in_place(tree, result)
   claim share_as_marked(tree, result)
 
+  ends = tree.ends()
   var candidates: List<Candidate> = [
-    Candidate { root: tree.top(), outer: 0, generation: 0, route: "", shares_bytes: false },
+    Candidate { root: tree.top(), outer: 0, route: "", shares_bytes: false },
   ]
-  var enclosing = SideTable<FolderId, Size>.filled(tree.folders, 0)
-  var trail = List<Str>()  // the names from the top down to the folder
+  var outer: Size = 0
+  while outer < candidates.size {
+    invariant are_in_place(tree, candidates) and share_as_marked(tree, candidates)
+    invariant are_unsearched(tree, candidates, outer)
 
-  for id: FolderId, folder in tree.folders {
-    invariant every each in candidates { Int(each.root) < max(Int(id), 1) }
-    invariant are_in_place(tree, candidates)
-    invariant trail == tree.names_to(FolderId(max(Int(id) - 1, 0)))
-    invariant every done: FolderId {
-      if Int(done) < max(Int(id), 1) {
-        enclosing[done] < candidates.size
-          and is_nearest(tree, candidates, candidates[enclosing[done]].root, done)
-      }
-    }
-
-    parent = folder.parent else continue
-    proof names_go_through(tree, parent, FolderId(Int(id) - 1))
-    trail.truncate(folder.depth - 1)
-    trail.push(folder.name)
-    prove trail == tree.names_to(id)
-
-    outer = enclosing[parent]
-    enclosing[id] = outer
-    outer_root = candidates[outer].root
-    route = trail[tree.folders[outer_root].depth..]
-    route_led_to_outer =
-      next_at(tree, candidates[candidates[outer].outer].root, route) == outer_root
-    shares_bytes = match compare(tree, outer_root, id, route, route_led_to_outer) {
-      :unlike => continue
-      :same_layout | :leads_to_copies => false
-      :same_bytes => true
-    }
-
-    enclosing[id] = candidates.size
-    generation = candidates[outer].generation + 1
-    candidates.push(Candidate { root: id, outer, generation, route: route.join("/"), shares_bytes })
+    found = candidates_in(tree, ends, candidates, outer)
+    proof search_keeps_places(tree, ends, candidates, outer, found)
+    candidates.append(found)
+    outer += 1
   }
 
   candidates
+}
+
+// Whether each one that was found is at its route in candidate `outer`, and none is in another.
+spec fn are_found_in(tree: Tree, root: FolderId, outer: Size, found: [Candidate]) -> Bool {
+  every at, each in found {
+    each.outer == outer
+      and root < each.root
+      and tree.is_within(each.root, root)
+      and is_route(tree, each.route, root, each.root)
+      and (not each.shares_bytes or shares_work(tree, root, each.root))
+      and every earlier in 0..at {
+        found[earlier].root < each.root and not tree.is_within(each.root, found[earlier].root)
+      }
+  }
+}
+
+// Judges each folder in candidate `outer`, but doesn't look inside those that may be copies of it.
+fn candidates_in(tree: Tree, ends: Ends, candidates: [Candidate], outer: Size) -> List<Candidate> {
+  proved require tree.has_ends(ends), outer < candidates.size, are_in_place(tree, candidates)
+
+  claim are_found_in(tree, candidates[outer].root, outer, result)
+
+  root = candidates[outer].root
+  around = candidates[candidates[outer].outer].root
+  var found = List<Candidate>(), route = List<Str>(), at = Int(root) + 1
+  spec var last = root
+  while at < ends[root] {
+    invariant are_found_in(tree, root, outer, found)
+    invariant every each in found { ends[each.root] <= at }
+    invariant root <= last
+      and Int(last) < at <= tree.folders.size
+      and (at == Int(last) + 1 or at == ends[last])
+    invariant tree.names_to(last) == tree.names_to(root) + route
+
+    id = FolderId.at(tree.folders, at)
+    spec parent = tree.above(id) else root
+    prove tree.is_within(id, root) and tree.is_within(parent, root)
+    prove root <= parent <= last
+    proof names_go_through(tree, parent, last)
+    route.truncate(tree.folders[id].depth - tree.folders[root].depth - 1)
+    route.push(tree.folders[id].name)
+    prove tree.names_to(id) == tree.names_to(root) + route
+    spec last = id
+
+    likeness = compare(tree, root, id, route, next_at(tree, around, route) == root)
+    if likeness is :unlike {
+      at += 1
+    } else {
+      shares_bytes = likeness is :same_bytes
+      found.push(Candidate { root: id, outer, route: route.join("/"), shares_bytes })
+      at = ends[id]
+    }
+  }
+
+  found
 }
 
 type Likeness = unlike | leads_to_copies | same_layout | same_bytes

@@ -61,6 +61,11 @@ pub spec fn reaches(folders: [Folder], at: Int, end: Int) -> Bool {
     and every later in at + 1..end { folders[later].depth > folders[at].depth }
 }
 
+// Whether it goes on until `end`, and no further.
+spec fn ends_at(folders: [Folder], at: Int, end: Int) -> Bool {
+  reaches(folders, at, end) and (end == folders.size or folders[end].depth <= folders[at].depth)
+}
+
 pub fn Tree.new(name: Str, identity: Identity) -> Tree {
   Tree { folders: [Folder { parent: none, name, depth: 0, identity }] }
 }
@@ -130,6 +135,47 @@ pub fn Tree.folders_around(self, ids: [FolderId]) -> Set<FolderId> {
   }
 
   found
+}
+
+// For each folder, the position just after the last one that's within it.
+pub type Ends = SideTable<FolderId, Size>
+
+pub spec fn Tree.has_ends(self, ends: Ends) -> Bool {
+  ends.items.size == @folders.size and every outer: FolderId, _ in @folders {
+    Int(outer) < ends[outer] <= @folders.size and every inner: FolderId {
+      @is_within(inner, outer) == (outer <= inner and Int(inner) < ends[outer])
+    }
+  }
+}
+
+pub fn Tree.ends(self) -> Ends {
+  claim @has_ends(result)
+
+  var ends = Ends.filled(@folders, 0)
+  for id: FolderId, folder in reverse @folders {
+    invariant ends.items.size == @folders.size
+    invariant every done in Int(id)..@folders.size { ends_at(@folders, done, ends.items[done]) }
+
+    // This steps from one subfolder to the next.
+    var end: Size = Int(id) + 1
+    while end < @folders.size and @folders[end].depth > folder.depth {
+      invariant reaches(@folders, Int(id), end)
+
+      end = ends.items[end]
+    }
+
+    ends[id] = end
+  }
+
+  prove every outer: FolderId, _ in @folders {
+    every inner: FolderId {
+      @is_within(inner, outer) == (outer <= inner and Int(inner) < ends[outer])
+    }
+  } by {
+    run_is_within(self, inner, outer, ends[outer])
+  }
+
+  ends
 }
 
 // Whether the two have as many folders, at the same depths.
@@ -207,4 +253,14 @@ proof fn passes_outward(tree: Tree, marked: Set<FolderId>, inner: FolderId, oute
   decreases Int(inner)
 
   if tree.above(inner) is some(parent) { passes_outward(tree, marked, parent, outer) }
+}
+
+// The folders within `outer` are just those in the run that begins with it.
+proof fn run_is_within(tree: Tree, inner: FolderId, outer: FolderId, end: Int) {
+  require ends_at(tree.folders, Int(outer), end)
+
+  claim tree.is_within(inner, outer) == (outer <= inner and Int(inner) < end)
+  decreases Int(inner)
+
+  if tree.above(inner) is some(parent) { run_is_within(tree, parent, outer, end) }
 }
