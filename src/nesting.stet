@@ -1,5 +1,5 @@
 // Finds the levels: the project, and each copy of it that's somewhere inside.
-import ./likeness { contents_between, lookahead, overlap_of, shares_work }
+import ./likeness { Inventory, lookahead, overlap_of, shares_work }
 import ./tree { Ends, FolderId, Tree, names_go_through }
 
 part proofs/nesting
@@ -188,9 +188,11 @@ fn candidates_in(tree: Tree, ends: Ends, candidates: [Candidate], outer: Size) -
   root = candidates[outer].root
   around = candidates[candidates[outer].outer].root
   var found = List<Candidate>(), route = List<Str>(), at = Int(root) + 1
+  var inventory = Inventory.new(root)
   spec var last = root
   while at < ends[root] {
     invariant are_found_in(tree, root, outer, found)
+    invariant inventory.is_of(tree) and inventory.outer == root
     invariant every each in found { ends[each.root] <= at }
     invariant root <= last
       and Int(last) < at <= tree.folders.size
@@ -207,7 +209,7 @@ fn candidates_in(tree: Tree, ends: Ends, candidates: [Candidate], outer: Size) -
     prove tree.names_to(id) == tree.names_to(root) + route
     spec last = id
 
-    likeness = compare(tree, root, id, route, next_at(tree, around, route) == root)
+    likeness = compare(tree, ends, edit inventory, id, route, next_at(tree, around, route) == root)
     if likeness is :unlike {
       at += 1
     } else {
@@ -222,18 +224,21 @@ fn candidates_in(tree: Tree, ends: Ends, candidates: [Candidate], outer: Size) -
 
 type Likeness = unlike | leads_to_copies | same_layout | same_bytes
 
-// `route` leads from `outer` down to `inner`.
+// `route` leads from the inventory's folder down to `inner`.
 fn compare(
   tree: Tree,
-  outer: FolderId,
+  ends: Ends,
+  edit inventory: Inventory,
   inner: FolderId,
   route: [Str],
   route_led_to_outer: Bool,
 ) -> Likeness {
-  proved require outer < inner
+  proved require inventory.outer < inner, inventory.is_of(tree), tree.has_ends(ends)
 
-  claim if result is :same_bytes { shares_work(tree, outer, inner) }
+  claim inventory.is_of(tree) and inventory.outer == (old inventory).outer
+  claim if result is :same_bytes { shares_work(tree, inventory.outer, inner) }
 
+  outer = inventory.outer
   next = next_at(tree, inner, route)
   is_namesake = tree.folders[inner].name == tree.folders[outer].name
   overlap = overlap_of(tree, outer, inner, route)
@@ -253,7 +258,7 @@ fn compare(
   // below by the same route, and the files that were moved still have their bytes.
   was_reorganized = next is some(innermost)
     and overlap_of(tree, inner, innermost, route).looks_like_copy(true)
-    and contents_between(tree, outer, inner).has_any(contents_between(tree, inner, innermost))
+    and inventory.shares_bytes_with(tree, ends, inner, innermost)
   if was_reorganized { return :same_bytes }
 
   // If the project was begun again, only the name is left, and the copies inside are the proof.
