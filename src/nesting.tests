@@ -235,3 +235,26 @@ test "a copy is known by files up to 64 folders down, and is found at any depth"
   route = List.filled_by(100, depth => "old{depth}").join("/")
   expect copies(nested(route, [ship, ship, ship])) == ["{route} in 0", "{route} in 1"]
 }
+
+fn expect_no_copy(words: Str) { expect copies(words) == [] and lookalikes(words) == [] }
+
+const package = "lib/init=one lib/lib/init=two"
+
+test "a package isn't proved a copy by a backup that has only the project's layout" {
+  expect_no_copy("hull=steel {package} backup/hull=tin backup/old/init=one")
+}
+
+fn numbered_files(stem: Str, count: Int) -> Text {
+  List.filled_by(count, at => "{stem}{at + 1}={stem}{at + 1}").join(" ")
+}
+
+test "a package isn't proved a copy by a backup in which most names differ" {
+  library = "{package} lib/a=a lib/b=b lib/c=c lib/d=d"
+  (now, before) = (numbered_files("new", 20), numbered_files("old", 20))
+  expect_no_copy(nested("backup", ["{library} {now}", "{library} {before}"]))
+}
+
+test "a package with the project's license isn't a copy just because its name repeats" {
+  project = "hull=hull readme=readme crew=crew LICENSE=LICENSE"
+  expect_no_copy(nested("lib", [project, "LICENSE=LICENSE a=a b=b", "z=z"]))
+}
