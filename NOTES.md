@@ -1,12 +1,14 @@
 # Notes
 
 ## Open questions about the spec
-- **Does a copy under another name count?** Yes. If hull.txt in one level has the same bytes as old/hull.bak in a kept level, it has a copy. The report names that copy.
-- **What does prove a nested copy?** A matching layout, and a file with the same bytes at the same path. So a nest in which every file differs in every level is reported as a lookalike, and all of it is kept.
-- **Should a lone folder with the project's name need more than one identical file?** Today one is enough, if half of the smaller side's names match. So a library's include/ inside another include/ can be a level, and be called safe to remove if its files are all elsewhere. So can a subfolder that's nested four or more deep in itself. Asking for more would miss a backup that was cut short or much edited.
-- **Should more of the doubtful copies be levels?** These aren't, and stay part of the level around them: a backup under a name of its own from when the project was much smaller, a single copy in which most names changed, two backups in a row that share nothing with their neighbors, and the newest backup of a project that was just begun again, unless it has the project's name. Each looks like a folder that's in use. Nothing in them is called redundant at level 0, but their files aren't lined up with the project's.
-- **Should anything but contents keep a level?** Today a level is safe to remove even if it alone has a script's executable bit, an empty folder or an empty file's name, or if a link in a kept level points into it. The spec speaks only of bytes.
-- **Does "untangles" mean changing anything?** No. The spec calls it a survey, so it only reads.
+None. The owner has settled these:
+- **A copy under another name counts.** If hull.txt in one level has the same bytes as old/hull.bak in a kept level, it has a copy. The report names that copy.
+- **What proves a nested copy** is a matching layout, and a file with the same bytes at the same path, as "Other rules" spells out. So a nest in which every file differs in every level is reported as a lookalike, and all of it is kept.
+- **A lone namesake needs no more proof to be a level.** One identical file is enough, if half of the smaller side's names match. So a library's include/ inside another include/ can be a level, and it's the rule on doubtful levels that warns of it.
+- **Uncertain copies aren't levels,** and are part of the level around them: a backup under a name of its own from when the project was much smaller, a single copy in which most names changed, two backups in a row that share nothing with their neighbors, and the newest backup of a project that was just begun again, unless it has the project's name. Nothing in them is called redundant at level 0, but their files aren't lined up with the project's.
+- **Only contents keep a level.** An executable bit, an empty folder, an empty file's name or a link that points into it doesn't.
+- **The survey only reads.**
+- **These limits are accepted:** the survey is slow at a limit of 7 or 8 open files, hard-linked copies are read in full, and a change after a file's last reading goes unseen.
 
 ## Rules that must always hold
 1. No work is lost. A level is called redundant only if each of its files has a byte-identical copy in a kept level higher up.

@@ -85,7 +85,7 @@ spec fn Survey.is_needed(self, number: Int) -> Bool {
 }
 
 // Whether a folder's files go if someone removes all that the survey allows: the redundant levels'
-// own files, and each level that's safe to remove, with all that's inside it.
+// own files, and each level that's removable, doubtful or not, with all that's inside it.
 spec fn Survey.gives_up(self, id: FolderId) -> Bool {
   any number, level in @nest.levels {
     (@verdicts.get(number) is some(:redundant) and owns(@tree, @nest.levels, number, id))
