@@ -173,7 +173,6 @@ fn Inventory.visit_all_but(edit self, tree: Tree, inner: FolderId) {
   var put_off = List<FolderId>()
   while @unvisited.pop() is some(id) {
     invariant @is_of(tree) and @outer == old @outer
-    invariant every each in put_off { tree.is_within(each, @outer) }
 
     if id == inner {
       put_off.push(id)

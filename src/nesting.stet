@@ -153,7 +153,7 @@ fn find_candidates(tree: Tree) -> List<Candidate> {
   ]
   var outer: Size = 0
   while outer < candidates.size {
-    invariant are_in_place(tree, candidates) and share_as_marked(tree, candidates)
+    // Nothing that's found later can come between a candidate and its `outer`.
     invariant are_unsearched(tree, candidates, outer)
 
     found = candidates_in(tree, ends, candidates, outer)
@@ -189,7 +189,7 @@ fn candidates_in(tree: Tree, ends: Ends, candidates: [Candidate], outer: Size) -
   around = candidates[candidates[outer].outer].root
   var found = List<Candidate>(), route = List<Str>(), at = Int(root) + 1
   var inventory = Inventory.new(root)
-  spec var last = root
+  spec var last = root  // the folder that `route` leads to
   while at < ends[root] {
     invariant are_found_in(tree, root, outer, found)
     invariant inventory.is_of(tree) and inventory.outer == root

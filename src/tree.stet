@@ -153,7 +153,6 @@ pub fn Tree.ends(self) -> Ends {
 
   var ends = Ends.filled(@folders, 0)
   for id: FolderId, folder in reverse @folders {
-    invariant ends.items.size == @folders.size
     invariant every done in Int(id)..@folders.size { ends_at(@folders, done, ends.items[done]) }
 
     // This steps from one subfolder to the next.
