@@ -1,24 +1,28 @@
 # Notes
 
 ## Open questions about the spec
-None. The owner has settled these:
+- **Should a link that's saved as text keep the link's own bits?** The ticket gives each rescued file its original's bits, so it does. But on Linux a link's are always rwxrwxrwx, which is more than a plain file needs once it's moved out of OUT.
+
+The owner has settled these:
 - **A copy under another name counts.** If hull.txt in one level has the same bytes as old/hull.bak in a kept level, it has a copy. The report names that copy.
 - **What proves a nested copy** is a matching layout, and a file with the same bytes at the same path, as "Other rules" spells out. So a nest in which every file differs in every level is reported as a lookalike, and all of it is kept.
 - **A lone namesake needs no more proof to be a level.** One identical file is enough, if half of the smaller side's names match. So a library's include/ inside another include/ can be a level, and it's the rule on doubtful levels that warns of it.
 - **Uncertain copies aren't levels,** and are part of the level around them: a backup under a name of its own from when the project was much smaller, a single copy in which most names changed, two backups in a row that share nothing with their neighbors, and the newest backup of a project that was just begun again, unless it has the project's name. Nothing in them is called redundant at level 0, but their files aren't lined up with the project's.
 - **Only contents keep a level.** An executable bit, an empty folder, an empty file's name or a link that points into it doesn't.
-- **The survey only reads.**
+- **The survey only reads.** Only `--rescue` writes, and the user removes the folders.
 - **These limits are accepted:** the survey is slow at a limit of 7 or 8 open files, hard-linked copies are read in full, and a change after a file's last reading goes unseen.
 
 ## Rules that must always hold
 1. No work is lost. A level is called redundant only if each of its files has a byte-identical copy in a kept level higher up.
 2. What couldn't be read is never taken for a copy. It's reported, and its level is kept.
-3. I'm never told that a folder can go while a level that has to be kept is inside it.
+3. I'm never told that a folder can go while a level that has to be kept is inside it. A level whose work was rescued no longer has to be kept.
 4. A repeated folder name alone never proves a nested copy.
 5. Neither the length of a path nor a small limit on open files stops the descent.
-6. The survey changes nothing, and never follows a link out of the project.
+6. Without `--rescue`, nothing is written. No link in the project is ever followed.
 7. A doubtful level, as README.md defines it, is never called safe to remove, however deep it is.
-8. Removing everything that's called safe to remove, all at once, loses no work.
+8. Removing everything that's called safe to remove, all at once, loses no work. After a rescue, even one that partly failed, each removed file's contents are still in level 0 or in OUT.
+9. A rescue writes only in the new OUT. It never changes the project, and never replaces anything. A refusal makes nothing.
+10. A file under its final name in OUT is whole, even after a kill. All that's reported as rescued is on the disk before the report is printed.
 
 ## Other rules
 - A folder is laid out like the level around it if they share a file's path, and enough of their names match. If the folder's name or route repeats, that's half of the smaller side's names. If not, it's most of the larger side's, and a third of the shared files must be identical.
@@ -38,3 +42,8 @@ None. The owner has settled these:
 - A file has changed if its inode, its size or its change time has, even if its bytes haven't.
 - A report that can't be written makes the exit code 3, even if it would have been 1. If its reader has gone away, as after `| head`, the code is 141.
 - In names, control characters and bytes that aren't UTF-8 are printed as `\x0a`, and a backslash as `\\`.
+- If OUT exists and is inside FOLDER too, the refusal says "exists". If its parent is missing, it says that. OUT is also "inside" if its parent is one of FOLDER's folders, mounted somewhere else.
+- A file that the rescue can't read, or finds changed, makes its folder "keep" even if a twin of it was rescued, since its bytes are no longer known. One that only couldn't be written doesn't, if its twin was rescued.
+- A link has changed if its target has. A rescued link has the link's own time and bits.
+- Rescued files belong to whoever ran the rescue, and have no set-user-ID, set-group-ID or sticky bit. The folders in OUT are private, as OUT is. A disk that ignores modes, or rounds times, keeps what it can.
+- A file that isn't rescued leaves no part of itself in OUT, and no empty folder, unless the disk refuses to remove them. A rescue that's killed may leave OUT/unfinished and empty folders.
