@@ -51,6 +51,29 @@ test "a folder is reopened in several hops if its path is too long" {
   expect found.folders.all(each => each.files.all((_, file) => file is not :unchecked(_)))
 }
 
+test "a deep folder that was pushed out is reopened from nearby, and not from the top" {
+  Fs.files["ship/{"n/".repeat(200)}hull"] = []
+  found = descend_ship()
+  var open = Handles.new(io.Folder.open_to_read("ship").into_handle(), 4)
+  for at in [200, 1, 2, 3, 4, 5, 200] {
+    open.in_folder(found, FolderId.at(found.folders, at), _ => {})
+  }
+
+  expect Disk.open.calls.last() is some(call)
+    and call.args.at is :below(_, path)
+    and path == "n/".repeat(64).bytes
+}
+
+test "running out of open files gives up the landmark's place too" {
+  Fs.files["ship/{"n/".repeat(200)}hull"] = []
+  found = descend_ship()
+  var open = Handles.new(io.Folder.open_to_read("ship").into_handle(), 4)
+  open.in_folder(found, FolderId.at(found.folders, 200), _ => {})
+
+  Disk.open.answer_next(:failed(:too_many))
+  expect open.in_folder(found, FolderId.at(found.folders, 199), _ => {}) succeeds
+}
+
 test "running out of open files closes a folder and tries again" {
   Fs.files["ship/a/b/c/hull"] = []
   var found = descend_ship()

@@ -2,6 +2,9 @@
 //
 // The top stays open, and so do the folders that were used last. Any other is reopened from the
 // nearest open folder above it, in hops that are short enough for the system to accept.
+//
+// A long trip leaves a *landmark* open a little above where it ends. Otherwise a level with several
+// folders of its own would push its top out, and each level would cost a trip from the project's.
 import system { FsError, OpenFile }
 import ./disk
 import ./tree { FolderId, Tree }
@@ -9,23 +12,39 @@ import ./tree { FolderId, Tree }
 // The system takes a path of up to 4,096 bytes.
 const max_hop_bytes = 4000
 
+// A trip of this many folders costs about as much as reading a small file.
+pub const short_trip = 64
+
+// With less room than this, a landmark would only crowd out the folders in use.
+const min_capacity_for_landmark = 4
+
 // How many folders may stay open beside the top.
 pub type Capacity = Int where 1 <= it <= 32
 
 // Leaves most of the limit for the standard streams, inherited files and the files being read.
-pub fn capacity_for(open_file_limit: Int) -> Capacity { (open_file_limit / 4).clamp(1, 32) }
+pub fn capacity_for(open_file_limit: Int) -> Capacity {
+  share = open_file_limit / 4
+  (if share < min_capacity_for_landmark { share } else { share + 1 }).clamp(1, 32)
+}
 
 type OpenFolder { id: FolderId, handle: OpenFile }
 
 // In `recent`, the folder that was used last is at the end.
-pub type Handles { top: OpenFile, recent: List<OpenFolder> = [], capacity: Capacity }
+pub type Handles {
+  top: OpenFile,
+  recent: List<OpenFolder> = [],
+  capacity: Capacity,
+  landmark: FolderId? = none,
+}
 
 pub fn Handles.new(take top: OpenFile, capacity: Capacity) -> Handles { Handles { top, capacity } }
 
 // Keeps a folder open, and closes the one that has gone unused the longest if there's no room.
 pub fn Handles.keep(edit self, id: FolderId, take handle: OpenFile) {
   @recent.push(OpenFolder { id, handle })
-  if @recent.size > @capacity { _ = @recent.remove(0) }
+  if @recent.size > @capacity {
+    _ = @recent.remove(if @landmark == @recent[0].id { 1 } else { 0 })
+  }
 }
 
 // Calls `action` with the folder open. If the system runs out of open files, this closes another
@@ -43,7 +62,7 @@ pub fn Handles.in_folder<T: Owned>(
     } catch reason {
       if reason is not :too_many or @recent.size < 2 { fail reason }
       _ = @recent.remove(0)
-      @capacity = @recent.size
+      (@capacity, @landmark) = (@recent.size, none)
     }
   }
 }
@@ -68,7 +87,19 @@ fn Handles.reach(edit self, tree: Tree, id: FolderId) {
     @recent.push(used)
   }
 
-  while take_hop(tree, edit closed) is some((path, end)) {
+  if closed.size > 2 * short_trip and @capacity >= min_capacity_for_landmark {
+    landmark = closed[short_trip]
+    @travel(tree, at, closed.split_off(short_trip))
+    (@landmark, at) = (landmark, landmark)
+  }
+
+  @travel(tree, at, closed)
+}
+
+// Goes down from an open folder through all of `way`, whose next folder is at its end.
+fn Handles.travel(edit self, tree: Tree, from: FolderId, take way: List<FolderId>) {
+  var at = from
+  while take_hop(tree, edit way) is some((path, end)) {
     handle = disk.open_folder(@handle_of(at), path)
     if disk.identity_of(handle) != tree.folders[end].identity { fail FsError.changed }
     @keep(end, handle)

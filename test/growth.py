@@ -3,10 +3,10 @@
 from nests import expect, nest, timed_survey
 
 
-def seconds(route, count, files_of):
+def seconds(route, count, files_of, open_files):
     """Returns the processor time that a survey spends in its own code."""
     with nest(route, count, lambda level: files_of(level, count)):
-        return timed_survey()[1]
+        return timed_survey(open_files)[1]
 
 
 def logbook(level, count):
@@ -34,18 +34,25 @@ def alternating(level, count):
     return {f"body{level // 2}/hull": "steel"}
 
 
+def bushy(level, count):
+    """A real nest, with more folders in each level than can stay open at a limit of 16 files."""
+    return {"hull": "steel", "src/a/b/engines": "ion"}
+
+
+# Each shape comes with its route, and any limit on open files.
 SHAPES = [
-    ("ship", logbook),
-    ("backup/ship", bare),
-    ("old", diary),
-    ("old", packaged),
-    ("old", alternating),
+    ("ship", logbook, None),
+    ("backup/ship", bare, None),
+    ("old", diary, None),
+    ("old", packaged, None),
+    ("old", alternating, None),
+    ("old", bushy, 16),
 ]
 
 # Ten times the depth should take ten times as long. It takes a hundred if the time is quadratic.
 slow = []
-for route, files_of in SHAPES:
-    shallow, deep = (seconds(route, count, files_of) for count in (2000, 20000))
+for route, files_of, open_files in SHAPES:
+    shallow, deep = (seconds(route, count, files_of, open_files) for count in (2000, 20000))
     if deep > 25 * shallow + 0.5:
         slow.append(f"{files_of.__name__}: {shallow:.2f} s and then {deep:.2f} s")
 expect(slow, [])

@@ -64,10 +64,10 @@ def survey(open_files=None, inherited=0):
     return done.returncode, done.stdout, done.stderr
 
 
-def timed_survey():
+def timed_survey(open_files=None):
     """Returns the report on ./ship, and the processor time that the survey spent in its own code."""
     before = resource.getrusage(resource.RUSAGE_CHILDREN).ru_utime
-    code, report, errors = survey()
+    code, report, errors = survey(open_files)
     after = resource.getrusage(resource.RUSAGE_CHILDREN).ru_utime
     expect((code, errors), (0, ""))
     return report, after - before
