@@ -57,6 +57,12 @@ pub fn link_target(folder: OpenFile, name: Str) -> Text {
 // This differs once a file has been written or replaced, even if its old time was put back.
 pub data Stamp { identity: Identity, size: Int, changed: FileTime }
 
+// The read, write and execute bits of a mode.
+pub type Bits = Int where 0 <= it <= 0o777
+
+// What a rescued file keeps of its original, beside the bytes.
+pub data Details { bits: Bits, modified: FileTime, accessed: FileTime }
+
 // An open regular file, with the stamp that it had when it was opened.
 pub type Source { handle: OpenFile, pub readonly stamp: Stamp }
 

@@ -10,7 +10,7 @@ import ./disk
 import ./tree { FolderId, Tree }
 
 // The system takes a path of up to 4,096 bytes.
-const max_hop_bytes = 4000
+pub const max_hop_bytes = 4000
 
 // A trip of this many folders costs about as much as reading a small file.
 pub const short_trip = 64

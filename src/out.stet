@@ -1,0 +1,166 @@
+// The folder OUT. This is the only module that writes.
+//
+// Like src/disk.stet, it uses the ports, since a path below OUT may be of any length.
+import file_details
+import io
+import system { Disk, Fs, FsError, OpenFile, raw_name_bytes }
+import unix { FileControl }
+import ./disk
+import ./handles { max_hop_bytes }
+
+// Each file is written under this name, and then moved. It's directly in OUT, where no name comes
+// from the project, so it can't clash with one.
+const draft_name = "unfinished"
+
+const private_mode = 0o700
+
+pub type Out { top: OpenFile }
+
+pub type Unwritable { pub reason: FsError }
+
+// Makes a new, private folder. If it fails, it has made nothing.
+pub fn Out.make(path: Path) -> Out {
+  file_details.make_folder(path, private_mode, durable: false)
+  {
+    file_details.chmod(path, private_mode)  // The umask may have taken even the owner's bits.
+    io.sync_parent(path)
+    Out { top: io.Folder.open_to_edit(path).into_handle() }
+  } catch e {
+    io.remove(path, durable: false) catch _ {}  // The first failure is the one to report.
+    fail e
+  }
+}
+
+// Saves the bytes that `fill` adds as a new file, and makes the `folders` that lead to it. It's on
+// the disk when this returns. After a failure, all that was made for it is removed again.
+pub fn Out.save(
+  self,
+  folders: [Str],
+  name: Str,
+  details: disk.Details,
+  fill: fn(fn([u8]) fails Unwritable) fails FsError | Unwritable,
+) fails FsError | Unwritable {
+  {
+    @write_draft(details, fill)
+    @publish(folders, name) catch reason { fail Unwritable { reason } }
+  } catch e {
+    _ = FileControl.remove_in(@top, draft_name)
+    fail e
+  }
+}
+
+fn Out.write_draft(
+  self,
+  details: disk.Details,
+  fill: fn(fn([u8]) fails Unwritable) fails FsError | Unwritable,
+) fails FsError | Unwritable {
+  draft = match take Disk.open(@top.entry(draft_name), :create_new, :private) {
+    :ok(file) => file
+    :failed(reason) => fail Unwritable { reason }
+  }
+
+  var size: Size = 0
+  fill(piece => {
+    draft.write_at(size, piece) catch reason { fail Unwritable { reason } }
+    size += piece.size
+  })
+
+  finish(draft, details) catch reason { fail Unwritable { reason } }
+}
+
+fn finish(draft: OpenFile, details: disk.Details) {
+  if FileControl.chmod_in(draft, "", details.bits) is :failed(reason) { fail reason }
+  if FileControl.set_times_in(draft, "", details.modified, details.accessed) is :failed(reason) {
+    fail reason
+  }
+
+  if Disk.sync(draft, true) is :failed(reason) { fail reason }
+  if Disk.close(draft) is :failed(reason) { fail reason }
+}
+
+fn Out.publish(self, folders: [Str], name: Str) {
+  var reached: Size = 0
+  @move_draft(@make_folders(folders, edit reached), raw_name_bytes(name)) catch reason {
+    @remove_empty_folders(folders[..reached]) catch _ {}  // It stops at one that has other work.
+    fail reason
+  }
+}
+
+fn Out.move_draft(self, folder: OpenFile, name: [u8]) {
+  if FileControl.rename_new_in(@top, draft_name, folder, name) is :failed(reason) { fail reason }
+  sync_names(folder) catch reason {
+    _ = FileControl.remove_in(folder, name)
+    fail reason
+  }
+}
+
+// Opens the last of `folders`, and makes those that are missing. `reached` counts those that it
+// found or made, even if it fails.
+fn Out.make_folders(self, folders: [Str], edit reached: Size) -> OpenFile {
+  var at = reopen(@top), stride = folders.size
+  while reached < folders.size {
+    hop = first_hop(folders[reached..].first_items(stride))
+    at = disk.open_folder(at, hop.join("/")) catch :missing {
+      if hop.size > 1 {
+        stride = hop.size / 2  // This homes in on the first one that's missing.
+        continue
+      }
+
+      name = raw_name_bytes(hop[0])
+      if Fs.mkdir(at.entry(name), :private) is :failed(reason) { fail reason }
+      reached += 1
+      settle(at, name)
+      at = disk.open_folder(at, hop[0])
+      continue
+    }
+
+    reached += hop.size
+  }
+
+  at
+}
+
+// Undoes the umask for a new folder, and puts its name on the disk.
+fn settle(parent: OpenFile, name: [u8]) {
+  if FileControl.chmod_in(parent, name, private_mode) is :failed(reason) { fail reason }
+  sync_names(parent)
+}
+
+fn Out.remove_empty_folders(self, folders: [Str]) {
+  for depth, name in reverse folders {
+    var parent = reopen(@top), reached = 0
+    while reached < depth {
+      hop = first_hop(folders[reached..depth])
+      parent = disk.open_folder(parent, hop.join("/"))
+      reached += hop.size
+    }
+
+    if FileControl.remove_folder_in(parent, raw_name_bytes(name)) is :failed(reason) { fail reason }
+  }
+}
+
+fn sync_names(folder: OpenFile) {
+  // A handle is of no more use once its sync has failed, so this takes one of its own.
+  match Disk.sync(reopen(folder), true) {
+    :done | :failed(:invalid) => {}  // Some disks have no way to sync a folder.
+    :failed(reason) => fail reason
+  }
+}
+
+fn reopen(folder: OpenFile) -> OpenFile {
+  match take Disk.open(folder.below(""), :read, :default) {
+    :ok(handle) => handle
+    :failed(reason) => fail reason
+  }
+}
+
+// Returns as many of the first names as the system accepts in one path, and at least one.
+fn first_hop(names: [Str]) -> [Str] {
+  var bytes = 0
+  for at, name in names {
+    bytes += name.size + 1
+    if at > 0 and bytes > max_hop_bytes { return names[..at] }
+  }
+
+  names
+}
