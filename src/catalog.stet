@@ -2,20 +2,24 @@
 // The two are then compared byte for byte.
 import system { FsError }
 import xxh
-import ./disk { Source, Stamp }
-import ./handles { Handles }
-import ./tree { ContentId, FolderId, Tree }
+import ./disk { Source }
+import ./handles { Handles, short_trip }
+import ./tree { ContentId, FolderId, Stamp, Tree }
 
 const piece_bytes = 1 << 16
 
 data Fingerprint { size: Int, hash: u64 }
 
 // The first file that was found with some content, which later files are compared with.
-type Original { folder: FolderId, name: Text, stamp: Stamp, content: ContentId }
+// `latest_depth` is the depth of the last one that was found with it.
+type Original { folder: FolderId, name: Text, stamp: Stamp, content: ContentId, latest_depth: Size }
+
+pub type Purpose = survey | rescue
 
 type Comparison = same | different | original_lost(FsError)
 
 pub type Catalog {
+  purpose: Purpose,
   originals: Map<Fingerprint, List<Original>> = Map(),
   links: Map<Text, ContentId> = Map(),
   buffers: Buffers,
@@ -23,9 +27,9 @@ pub type Catalog {
 
 type Buffers { file: List<u8>, original: List<u8> }
 
-pub fn Catalog.new() -> Catalog {
+pub fn Catalog.new(purpose: Purpose = :survey) -> Catalog {
   buffer = List.filled(piece_bytes, u8(0))
-  Catalog { buffers: Buffers { file: buffer, original: buffer } }
+  Catalog { purpose, buffers: Buffers { file: buffer, original: buffer } }
 }
 
 pub fn Catalog.identify_link(edit self, edit tree: Tree, target: Str) -> ContentId {
@@ -50,10 +54,16 @@ pub fn Catalog.identify_file(
   }
 
   file = handles.in_folder(tree, folder, open => disk.open_file(open, name))
+  if @purpose is :rescue { tree.put_stamp(folder, name, file.stamp) }
+
+  depth = tree.folders[folder].depth
   edit candidates = @originals.get_or_insert(fingerprint_of(file, edit @buffers.file), [])
   for at in reverse 0..candidates.size {
     match compare(file, candidates[at], tree, edit handles, edit @buffers) {
-      :same => return candidates[at].content
+      :same => {
+        if @purpose is :rescue { candidates[at].keep_up(tree, folder, name, file.stamp) }
+        return candidates[at].content
+      }
       :different => {}
       :original_lost(reason) => {
         lost = candidates.remove(at)
@@ -63,8 +73,20 @@ pub fn Catalog.identify_file(
   }
 
   content = tree.add_content(:bytes(file.stamp.size))
-  candidates.push(Original { folder, name, stamp: file.stamp, content })
+  candidates.push(Original { folder, name, stamp: file.stamp, content, latest_depth: depth })
   content
+}
+
+// A version that begins deep in the nest may go on for thousands of levels, and going back to its
+// first file from each would take quadratic time. So its latest copy stands in for that file. Only
+// a rescue can afford that, since it reads the first file again, and so notices if it has changed.
+fn Original.keep_up(edit self, tree: Tree, folder: FolderId, name: Str, stamp: Stamp) {
+  depth = tree.folders[folder].depth
+  if tree.folders[@folder].depth > short_trip and (depth - @latest_depth).abs() < short_trip {
+    self = Original { ..self, folder, name, stamp }
+  }
+
+  @latest_depth = depth
 }
 
 fn fingerprint_of(file: Source, edit buffer: [u8]) -> Fingerprint {

@@ -137,3 +137,27 @@ test "an original that has changed no longer counts as a copy" {
   expect catalog.identify_file(edit found, edit open, found.top(), "b") != first
   expect found.folders[0].files["a"] == :unchecked(:unreadable(:changed))
 }
+
+test "only a rescue keeps stamps, and it keeps a copy's too" {
+  for name in ["a", "b"] { Fs.files["ship/{name}"] = copy "hull".bytes }
+  purpose = each(Purpose.all)
+  found = descent.descend(io.Folder.open_to_read("ship"), 1, purpose)
+  stamp = disk.open_file(io.Folder.open_to_read("ship").handle, "b").stamp
+  match purpose {
+    :survey => expect found.stamps.is_empty()
+    :rescue => expect found.stamps.size == 2 and found.stamps[(found.top(), "b")] == stamp
+  }
+}
+
+test "a rescue compares a deep file with its latest copy, and a survey with its first" {
+  (purpose, depth) = (each(Purpose.all), each(short_trip, short_trip + 1))
+  for name in ["a", "b", "c"] {
+    Fs.files["ship/{"n/".repeat(depth)}{name}"] = copy "hull".bytes
+  }
+
+  files = descent.descend(io.Folder.open_to_read("ship"), 1, purpose).folders[depth].files
+  expect files["a"] is :compared(_) and files["a"] == files["b"] and files["a"] == files["c"]
+
+  readings = Disk.open.calls.count(call => call.args.at is :below(_, name) and name == "a".bytes)
+  expect readings == if purpose is :rescue and depth > short_trip { 2 } else { 3 }
+}

@@ -2,7 +2,7 @@
 import io
 import system { Disk, FileKind }
 import unix { FileInfo }
-import ./catalog { Catalog }
+import ./catalog { Catalog, Purpose }
 import ./disk
 import ./handles { Capacity, Handles }
 import ./tree { File, FolderId, Identity, Tree, reaches }
@@ -28,7 +28,7 @@ type Descent {
 
 // Reads all that's below `top`. It fails only if `top` itself can't be read, and records any other
 // problem in the tree.
-pub fn descend(take top: io.Folder, capacity: Capacity) -> Tree {
+pub fn descend(take top: io.Folder, capacity: Capacity, purpose: Purpose = :survey) -> Tree {
   // Names are looked up only from an open folder, where the runtime follows no link.
   claim never uses files except [
     Disk.open,
@@ -50,7 +50,7 @@ pub fn descend(take top: io.Folder, capacity: Capacity) -> Tree {
   var descent = Descent {
     tree: Tree.new(disk.name_of(top.handle) else "", identity),
     handles: Handles.new(top.into_handle(), capacity),
-    catalog: Catalog.new(),
+    catalog: Catalog.new(purpose),
     seen: Set.of([identity]),
   }
 

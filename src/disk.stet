@@ -3,7 +3,7 @@
 // These use the ports and not `io.Folder`, which copies its whole path into all that it opens.
 import system { Disk, FileKind, FileTime, FsError, OpenFile }
 import unix { FileInfo }
-import ./tree { Identity }
+import ./tree { Identity, Stamp }
 
 pub data Entry { name: Text, kind: FileKind }
 
@@ -53,9 +53,6 @@ pub fn link_target(folder: OpenFile, name: Str) -> Text {
     :failed(reason) => fail reason
   }
 }
-
-// This differs once a file has been written or replaced, even if its old time was put back.
-pub data Stamp { identity: Identity, size: Int, changed: FileTime }
 
 // The read, write and execute bits of a mode.
 pub type Bits = Int where 0 <= it <= 0o777

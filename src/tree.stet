@@ -1,6 +1,6 @@
 // What the descent found, held in memory. A folder knows only its own name and its parent, so
 // nothing here grows with the length of a path.
-import system { FsError }
+import system { FileTime, FsError }
 
 pub type FolderId = index of Tree.folders
 
@@ -11,6 +11,9 @@ pub type Content = bytes(size: Int) | link(target: Text)
 
 // What tells a folder apart from every other, whatever it's called.
 pub data Identity { device: Int, inode: Int }
+
+// This differs once a file has been written or replaced, even if its old time was put back.
+pub data Stamp { identity: Identity, size: Int, changed: FileTime }
 
 // Names are spelled as `system.decode_file_name` gives them.
 pub data Folder {
@@ -31,7 +34,12 @@ pub type Problem =
   | seen_before  // a folder that's also mounted at another place in the tree
 
 // The top is first, and each folder is followed at once by all the folders below it.
-pub type Tree { pub readonly folders: List<Folder>, pub readonly contents: List<Content> = [] }
+pub type Tree {
+  pub readonly folders: List<Folder>,
+  pub readonly contents: List<Content> = [],
+  // Each regular file's stamp when it was read, by its folder and name. Only a rescue keeps these.
+  pub readonly stamps: Map<(FolderId, Text), Stamp> = Map(),
+}
   claim 0 < @folders.size <= 1 << 32  // A FolderId has 32 bits.
 
   // Only the top has no parent, and a parent comes first. So every folder leads up to the top.
@@ -83,6 +91,10 @@ pub fn Tree.add_folder(edit self, parent: FolderId, name: Str, identity: Identit
 
 pub fn Tree.put_file(edit self, folder: FolderId, name: Str, file: File) {
   @folders[folder].files[name] = file
+}
+
+pub fn Tree.put_stamp(edit self, folder: FolderId, name: Str, stamp: Stamp) {
+  @stamps[(folder, name)] = stamp
 }
 
 pub fn Tree.add_content(edit self, take content: Content) -> ContentId {
