@@ -60,6 +60,19 @@ pub type Bits = Int where 0 <= it <= 0o777
 // What a rescued file keeps of its original, beside the bytes.
 pub data Details { bits: Bits, modified: FileTime, accessed: FileTime }
 
+fn Details.of(found: unix.Metadata) -> Details {
+  Details { bits: found.mode & 0o777, modified: found.modified, accessed: found.accessed }
+}
+
+// These are the link's own. Fails with :changed if it's no longer a link.
+pub fn link_details(folder: OpenFile, name: Str) -> Details {
+  match FileInfo.stat(folder.entry(system.raw_name_bytes(name)), false) {
+    :ok(found) if found.kind is :link => Details.of(found)
+    :ok(_) => fail FsError.changed
+    :failed(reason) => fail reason
+  }
+}
+
 // An open regular file, with the stamp that it had when it was opened.
 pub type Source { handle: OpenFile, pub readonly stamp: Stamp }
 
@@ -81,6 +94,13 @@ fn stamp_of(file: OpenFile) -> Stamp {
       changed: found.changed,
     }
     :ok(_) => fail FsError.changed  // It was a regular file when it was listed.
+    :failed(reason) => fail reason
+  }
+}
+
+pub fn Source.details(self) -> Details {
+  match FileInfo.stat_of(@handle) {
+    :ok(found) => Details.of(found)
     :failed(reason) => fail reason
   }
 }

@@ -103,23 +103,11 @@ fn work_beside_copies(survey: Survey) -> List<List<Text>> {
 }
 
 fn unique_work(survey: Survey, homes: Map<ContentId, Home>) -> List<List<Text>> {
-  var rows = List<List<Text>>()
-  for number, files in survey.files {
-    var found = List<(Text, Str)>()
-    for own in files {
-      :compared(content) = own.file else continue
-      home = homes[content]
-
-      // All of level 0 has no copy higher up, so only what no backup has is worth a line.
-      if home.place.level != number or (number == 0 and home.is_in_other_levels) { continue }
-      extent: Str = if home.is_in_other_levels { "also lower down" } else { "only here" }
-      found.push((shown(survey.paths.text(own.path)), extent))
-    }
-
-    for (path, extent) in found.sorted() { rows.push(["level {number}", extent, path]) }
-  }
-
-  rows
+  versions.unique_work(survey, homes).map(work => {
+    is_elsewhere = homes[work.content].is_in_other_levels
+    extent: Str = if is_elsewhere { "also lower down" } else { "only here" }
+    ["level {work.level}", extent, shown(work.path)]
+  })
 }
 
 fn version_sections(survey: Survey, histories: [History]) -> Text {

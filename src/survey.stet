@@ -45,7 +45,7 @@ pub fn Paths.are_inside(self, folders: Set<Text>) -> SideTable<PathId, Bool> {
   is_inside
 }
 
-pub data OwnFile { path: PathId, file: File }
+pub data OwnFile { folder: FolderId, path: PathId, file: File }
 
 // The lists have an item for each level.
 pub type Survey {
@@ -238,7 +238,11 @@ fn share_out_files(tree: Tree, levels: [Level], edit paths: Paths) -> List<List<
           == files_of(tree, levels, number, Int(id) + 1)
       }
 
-      files[position.level].push(OwnFile { path: paths.id_of(position.path, name), file })
+      files[position.level].push(OwnFile {
+        folder: id,
+        path: paths.id_of(position.path, name),
+        file,
+      })
     }
   }
 

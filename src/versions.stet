@@ -1,6 +1,7 @@
 // Follows each file through the levels: its distinct versions, and where each of them is kept.
 import ./survey { PathId, Survey }
-import ./tree { ContentId }
+import ./tree { ContentId, FolderId }
+import ./wording { shown }
 
 pub data Place { level: Size, path: PathId }
 
@@ -24,6 +25,31 @@ pub fn homes_of(survey: Survey) -> Map<ContentId, Home> {
   }
 
   homes
+}
+
+// A file with no copy higher up. It's in `folder`, at `path` from the top of its level.
+pub data Work { level: Size, path: Text, folder: FolderId, content: ContentId }
+
+// Returns it by level, and then in the order of the paths as they're printed.
+pub fn unique_work(survey: Survey, homes: Map<ContentId, Home>) -> List<Work> {
+  var work = List<Work>()
+  for level, files in survey.files {
+    var found = List<(Text, Work)>()
+    for own in files {
+      :compared(content) = own.file else continue
+      home = homes[content]
+
+      // All of level 0 has no copy higher up, so only what no backup has is worth a line.
+      if home.place.level != level or (level == 0 and home.is_in_other_levels) { continue }
+      path = survey.paths.text(own.path)
+      found.push((shown(path), Work { level, path, folder: own.folder, content }))
+    }
+
+    found.sort_by(((printed, _)) => printed[..])
+    for (_, each) in take found { work.push(each) }
+  }
+
+  work
 }
 
 // A folder such as backup/ is part of level 0, and so is a backup in it that wasn't taken for a

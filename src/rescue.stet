@@ -1,0 +1,80 @@
+// Copies the work that has no copy higher up into OUT.
+import system { FsError, OpenFile }
+import ./disk
+import ./handles { Handles }
+import ./out { Out, Unwritable }
+import ./survey { Survey }
+import ./tree { Stamp, Tree }
+import ./versions { Work }
+
+const piece_bytes = 1 << 18
+
+// If a file is unreadable, it may no longer have the bytes that the survey read.
+pub type Outcome = rescued | unreadable(FsError) | unwritable(FsError)
+
+pub data Attempt { work: Work, outcome: Outcome }
+
+// The attempts are in the survey's order. Its tree has to have been read for a rescue.
+pub fn rescue(survey: Survey, edit handles: Handles, out: Out) -> List<Attempt> {
+  var work = versions.unique_work(survey, versions.homes_of(survey))
+  work.retain(each => each.level > 0)
+
+  // The levels' numbers jump between the branches of a nest, so this retraces the descent instead.
+  var order = List.filled_by(work.size, at => at)
+  order.sort_by_int(at => Int(work[at].folder))
+
+  var outcomes = Map<Int, Outcome>(), buffer = List.filled(piece_bytes, u8(0))
+  for at in order {
+    outcomes[at] = attempt(work[at], survey.tree, edit handles, out, edit buffer)
+  }
+
+  List.filled_by(work.size, at => Attempt { work: work[at], outcome: outcomes[at] })
+}
+
+fn attempt(work: Work, tree: Tree, edit handles: Handles, out: Out, edit buffer: [u8]) -> Outcome {
+  path = path_in_out(work)
+  var folders = path.split('/').list()
+  name = folders.pop() else panic("a path ends with a name")
+
+  handles.in_folder(tree, work.folder, from => {
+    {
+      match tree.contents[work.content] {
+        :bytes(_) => {
+          stamp = tree.stamps[(work.folder, name)]
+          copy_file(from, name, stamp, out, folders, edit buffer)
+        }
+        :link(target) => copy_link(from, name, target, out, folders)
+      }
+    } catch Unwritable { reason } {
+      if reason is :too_many { fail reason }  // `in_folder` then makes room, and tries again.
+      return Outcome.unwritable(reason)
+    }
+
+    Outcome.rescued
+  }) catch reason {
+    :unreadable(reason)
+  }
+}
+
+pub fn path_in_out(work: Work) -> Text { "level-{work.level}/{work.path}" }
+
+fn copy_file(from: OpenFile, name: Str, stamp: Stamp, out: Out, folders: [Str], edit buffer: [u8]) {
+  source = disk.open_file(from, name)
+  if source.stamp != stamp { fail FsError.changed }
+
+  out.save(folders, name, source.details(), add => {
+    var at: Size = 0
+    loop {
+      count = source.read_piece(at, edit buffer)
+      add(buffer[..count])
+      if count < buffer.size { break }
+      at += count
+    }
+  })
+}
+
+fn copy_link(from: OpenFile, name: Str, target: Str, out: Out, folders: [Str]) {
+  details = disk.link_details(from, name)
+  if disk.link_target(from, name) != target { fail FsError.changed }
+  out.save(folders, name, details, add => add(system.raw_name_bytes(target)))
+}
