@@ -161,6 +161,16 @@ pub fn Survey.is_complete(self) -> Bool {
   @files.all(level => level.all(own => own.file is :compared(_)))
 }
 
+// Returns what level 0 holds.
+pub fn Survey.project_contents(self) -> Set<ContentId> {
+  var contents = Set<ContentId>()
+  for own in @files[0] {
+    if own.file is :compared(content) { contents.add(content) }
+  }
+
+  contents
+}
+
 // Where a folder is: in which level, and at which path, or none if it's the level's top.
 data Position { level: Size, path: PathId? }
 
