@@ -1,38 +1,72 @@
-// untangle FOLDER
+// untangle FOLDER [--rescue OUT]
 //
-// Surveys a project that was copied into itself, and prints which levels hold work of their own.
+// Surveys a project that was copied into itself, and prints which levels hold work of their own, or
+// copies that work out.
 import cli
 import io
 import unix { Process }
 import ./descent
-import ./handles
+import ./handles { Handles }
+import ./out { Out }
+import ./refusal
 import ./report
+import ./rescue
 import ./survey { Survey }
 
 // Surveys a project that was copied into itself, and finds the work that's unique to each level.
-// It changes nothing.
-data Options { folder: cli.File }
+// It never changes the project.
+data Options {
+  folder: cli.File,
+  rescue: cli.File?,  // copy that work to the new folder OUT, and say which folders can then go
+}
 
-Options is cli.Cli { folder as "FOLDER" }
+Options is cli.Cli { folder as "FOLDER", rescue as "--rescue OUT" }
+
+data Answer { report: Text, is_complete: Bool }
 
 // If the system won't tell its limit, one folder at a time always works.
 fn handle_capacity() -> handles.Capacity {
   if Process.resource_limit(:files) is :ok(soft, _) { handles.capacity_for(soft) } else { 1 }
 }
 
+fn run_survey(folder: Path) -> Answer {
+  found = Survey.of(descent.descend(io.Folder.open_to_read(folder), handle_capacity()))
+  Answer { report: report.report(found), is_complete: found.is_complete() }
+}
+
+// It fails only before it has made anything.
+fn run_rescue(folder: Path, out: cli.File) -> Answer {
+  top = io.Folder.open_to_read(folder)
+  refusal.check_early(out.setting(), folder)
+  found = Survey.of(descent.descend(top, handle_capacity(), :rescue))
+  refusal.check_outside(out.setting(), found.tree)
+
+  var sources = Handles.new(io.Folder.open_to_read(folder).into_handle(), handle_capacity())
+  attempts = rescue.rescue(found, edit sources, Out.make(out.path()))
+  Answer {
+    report: report.rescue_report(found, attempts),
+    is_complete: found.is_complete() and attempts.all(each => each.outcome is :rescued),
+  }
+}
+
 fn main() -> u8 {
-  // The survey changes nothing.
-  claim never uses files except [files.read]
+  // Without --rescue, nothing is written.
+  claim never uses files except [files.read, run_rescue]
+  claim before run_rescue(_, _) {
+    any cli.read<Options>(_, _, _, _, _) returned options { options.rescue is not none }
+  }
 
   options = cli.read<Options>("untangle") catch e { return cli.report(e) }
-  tree = descent.descend(io.Folder.open_to_read(options.folder.path()), handle_capacity()) catch e {
+  folder = options.folder.path()
+  answer = {
+    if options.rescue is some(out) { run_rescue(folder, out) } else { run_survey(folder) }
+  } catch e {
     return io.report(2, "untangle: {e}")
   }
 
-  found = Survey.of(tree)
-  io.with_stdout(print => print(report.report(found))) catch e {
+  io.with_stdout(print => print(answer.report)) catch e {
     return io.report(3, "untangle: the report is incomplete: {e}")
   }
 
-  if found.is_complete() { 0 } else { 1 }
+  if answer.is_complete { 0 } else { 1 }
 }

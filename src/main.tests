@@ -1,6 +1,8 @@
 // These tests run the real main on a simulated machine.
 import sim
-import server/scenarios { CommandResult, main_host, run_command, start_command, write_file }
+import server/scenarios {
+  CommandResult, main_host, read_file, run_command, start_command, write_file,
+}
 import ./samples { nested, put_ship }
 
 fn with_ship(words: Str, scene: fn()) {
@@ -312,5 +314,199 @@ test "a doubtful folder's copy in a full backup is safe to remove" with scenario
 
       """
     expect run_command("ship") == CommandResult { stdout: expected }
+  })
+}
+
+fn four_ships() -> Text {
+  nested("backup/ship", [
+    "hull.txt=steel parts/engines.txt=ion",
+    "hull.txt=steel parts/engines.txt=ion",
+    "hull.txt=tin parts/engines.txt=warp",
+    "hull.txt=tin parts/engines.txt=sail",
+  ])
+}
+
+fn changes_so_far() -> Int {
+  var count = 0
+  main_host().edit_disk(disk => { count = disk.changes_tried })
+  count
+}
+
+fn expect_refusal(arguments: Str, reason: Str) {
+  before = changes_so_far()
+  expect run_command(arguments) == CommandResult { exit_code: 2, stderr: "untangle: {reason}\n" }
+  expect changes_so_far() == before
+}
+
+test "a rescue copies the work out, and a second one is refused" with scenarios {
+  with_ship(four_ships(), () => {
+    expected = """
+      Found 8 files in 11 folders, 7 deep.
+      The project holds 3 nested copies of itself: 1 redundant, 2 to keep.
+      Rescued 3 files.
+
+      Rescued
+        level-2/hull.txt
+        level-2/parts/engines.txt
+        level-3/parts/engines.txt
+
+      After the rescue
+        backup/ship  safe to remove, with all that's inside
+
+      """
+    expect run_command("ship --rescue saved") == CommandResult { stdout: expected }
+    expect read_file("saved/level-2/hull.txt") == "tin"
+    expect read_file("saved/level-2/parts/engines.txt") == "warp"
+    expect read_file("saved/level-3/parts/engines.txt") == "sail"
+
+    expect_refusal("ship --rescue saved", `"saved": it already exists`)
+    only_the_work = """
+      Found 3 files in 5 folders, 2 deep.
+      No nested copy of this folder was found, so keep all of it.
+
+      """
+    before = changes_so_far()
+    expect run_command("saved") == CommandResult { stdout: only_the_work }
+    expect changes_so_far() == before
+  })
+}
+
+test "a refusal says why, and makes nothing" with scenarios {
+  with_ship(four_ships(), () => {
+    expect_refusal(
+      "ship --rescue ship/backup/ship/saved",
+      `"ship/backup/ship/saved" would be inside the project`,
+    )
+    expect_refusal("ship --rescue new/saved", `"new": no such file or folder`)
+    expect_refusal("boat --rescue saved", `"boat": no such file or folder`)
+  })
+}
+
+test "copies side by side each get a row, and what's beside them is still listed" with scenarios {
+  project = "crew=crew hull=steel logo=logo readme=readme map=map backups/notes=notes"
+  monday = nested("backups/monday", [project, "crew=crew hull=tin logo=logo readme=readme map=map"])
+  tuesday = nested("backups/tue", ["", "crew=few hull=tin logo=few readme=readme map=map"])
+  with_ship("{monday} {tuesday}", () => {
+    expected = """
+      Found 16 files in 4 folders, 2 deep.
+      The project holds 2 nested copies of itself: 0 redundant, 2 to keep.
+      Rescued 3 files.
+
+      Rescued
+        level-1/hull
+        level-2/crew
+        level-2/logo
+
+      After the rescue
+        backups/monday  safe to remove, with all that's inside
+        backups/tue     safe to remove, with all that's inside
+
+      Beside the copies, but not in one, so keep it
+        level 0  backups/notes
+
+      """
+    expect run_command("ship --rescue saved") == CommandResult { stdout: expected }
+  })
+}
+
+test "a doubtful folder isn't called safe after a rescue" with scenarios {
+  with_ship(nested("ship", ["a=a b=b c=c d=d", "a=a b=b", "a=a b=old"]), () => {
+    expected = """
+      Found 8 files in 3 folders, 2 deep.
+      The project holds 2 nested copies of itself: 1 redundant, 1 to keep.
+      Rescued 1 file.
+
+      Rescued
+        level-2/b
+
+      After the rescue
+        ship  check first: it may be a folder in use
+
+      """
+    expect run_command("ship --rescue saved") == CommandResult { stdout: expected }
+  })
+}
+
+test "what level 0 has under another name isn't rescued" with scenarios {
+  same = "crew=crew readme=readme"
+  with_ship(nested("backup/ship", ["{same} hull=steel hull.old=tin", "{same} hull=tin"]), () => {
+    expected = """
+      Found 7 files in 3 folders, 2 deep.
+      The project holds 1 nested copy of itself: 1 redundant, 0 to keep.
+      Rescued 0 files.
+
+      After the rescue
+        backup/ship  safe to remove, with all that's inside
+
+      """
+    expect run_command("ship --rescue saved") == CommandResult { stdout: expected }
+  })
+}
+
+test "OUT is made even if there's no nest" with scenarios {
+  with_ship(ship, () => {
+    expected = """
+      Found 2 files in 2 folders, 1 deep.
+      No nested copy of this folder was found, so keep all of it.
+      Rescued 0 files.
+
+      """
+    expect run_command("ship --rescue saved") == CommandResult { stdout: expected }
+    expect run_command("saved").stdout.starts_with("Found 0 files in 1 folder")
+  })
+}
+
+test "a rescue that partly fails says what's left, and exits with 1" with scenarios {
+  big = "steel".repeat(10_000)
+  words = nested("old#", [ship, ship, "{ship} a#={big} b#=tin"]).replace("#", "\u{1b}")
+  with_ship("{words} rival/ship/hull=oak", () => {
+    main_host().edit_disk(disk => { disk.max_file_size = 1000 })
+    expected = """
+      Found 9 files in 8 folders, 3 deep.
+      The project holds 2 nested copies of itself: 1 redundant, 1 to keep.
+      Rescued 1 file.
+
+      Rescued
+        level-2/b#
+
+      Not rescued
+        level-2/a#: it's too large
+
+      After the rescue
+        old#  keep: not all of it is rescued
+
+      Laid out like a copy, but with no identical file to prove it
+        level 0  rival/ship
+
+      """
+    result = run_command("ship --rescue saved")
+    expect result.exit_code == 1 and result.stdout == expected.replace("#", `\x1b`)
+  })
+}
+
+test "a rescue exits with 1 if anything wasn't compared" with scenarios {
+  level = each(0, 2)
+  with_ship(nested("old", [ship, ship, ship]), () => {
+    main_host().edit_disk(disk => { disk.denied = ["ship/{"old/".repeat(level)}parts/engines"] })
+    advised: Str = if level == 0 {
+      "safe to remove, with all that's inside"
+    } else {
+      "keep: not all of it is rescued"
+    }
+
+    result = run_command("ship --rescue saved")
+    expect result.exit_code == 1
+    expect result.stdout.ends_with(
+      "old  {advised}\n\nNot compared\n  level {level}  parts/engines: access is denied\n"
+    )
+    if level == 0 { expect read_file("saved/level-1/parts/engines") == "ion" }
+  })
+}
+
+test "OUT stays if the report's reader has gone away" with scenarios {
+  with_ship(four_ships(), () => {
+    process = start_command("ship --rescue saved")
+    process.close_output()
+    expect process.wait_for_exit(1m) == 141 and read_file("saved/level-2/hull.txt") == "tin"
   })
 }

@@ -1,6 +1,8 @@
-// Writes the survey out for a person to read.
+// Writes a survey or a rescue out for a person to read.
 import unicode
+import ./advice { Advice }
 import ./doubt { is_doubtful }
+import ./rescue { Attempt, path_in_out }
 import ./survey { Survey }
 import ./tree { Content, ContentId, Problem }
 import ./versions { History, Home }
@@ -11,18 +13,40 @@ pub fn report(survey: Survey) -> Text {
   if survey.nest.levels.size > 1 {
     text += section("Nesting", by_level(survey, number => [whereabouts(survey, number)]))
     text += section("Verdicts", by_level(survey, number => verdict_cells(survey, number)))
-    text += section("Beside the copies, but not in one, so keep it", work_beside_copies(survey))
+    text += work_beside_copies(survey)
 
     homes = versions.homes_of(survey)
     text += section("Work with no copy higher up", unique_work(survey, homes))
     text += version_sections(survey, versions.histories_of(survey, homes))
   }
 
-  text += section(
-    "Laid out like a copy, but with no identical file to prove it",
-    lookalikes(survey),
-  )
-  text + section("Not compared", problems(survey))
+  text + closing_sections(survey)
+}
+
+pub fn rescue_report(survey: Survey, attempts: [Attempt]) -> Text {
+  var rescued = List<List<Text>>(), missed = List<List<Text>>()
+  for each in attempts {
+    path = shown(path_in_out(each.work))
+    is_link = survey.tree.contents[each.work.content] is :link(_)
+    match each.outcome {
+      :rescued => rescued.push([if is_link { "{path}: a link, saved as text" } else { path }])
+      :unreadable(:changed) => missed.push(["{path}: it changed since the survey read it"])
+      :unreadable(reason) | :unwritable(reason) => missed.push(["{path}: {reason}"])
+    }
+  }
+
+  summary(survey)
+    + "Rescued {counted(rescued.size, "file", "files")}.\n"
+    + section("Rescued", rescued)
+    + section("Not rescued", missed)
+    + section("After the rescue", advice_rows(survey, advice.advise(survey, attempts)))
+    + work_beside_copies(survey)
+    + closing_sections(survey)
+}
+
+fn closing_sections(survey: Survey) -> Text {
+  section("Laid out like a copy, but with no identical file to prove it", lookalikes(survey))
+    + section("Not compared", problems(survey))
 }
 
 fn summary(survey: Survey) -> Text {
@@ -97,9 +121,25 @@ fn verdict_cells(survey: Survey, number: Size) -> List<Text> {
   }
 }
 
-fn work_beside_copies(survey: Survey) -> List<List<Text>> {
+fn advice_rows(survey: Survey, advised: [Advice]) -> List<List<Text>> {
+  var rows = List<List<Text>>()
+  for number, level in survey.nest.levels {
+    if level.outer == 0 { rows.push([shown(level.route), in_words(advised[number])]) }
+  }
+
+  rows
+}
+
+table in_words(advised: Advice) -> Str {
+  :keep        => "keep: not all of it is rescued"
+  :check_first => "check first: it may be a folder in use"
+  :safe        => "safe to remove, with all that's inside"
+}
+
+fn work_beside_copies(survey: Survey) -> Text {
   paths = versions.work_beside_copies(survey).map(path => shown(survey.paths.text(path)))
-  paths.sorted().map(path => ["level 0", path])
+  rows: List<List<Text>> = paths.sorted().map(path => ["level 0", path])
+  section("Beside the copies, but not in one, so keep it", rows)
 }
 
 fn unique_work(survey: Survey, homes: Map<ContentId, Home>) -> List<List<Text>> {
