@@ -510,3 +510,188 @@ test "OUT stays if the report's reader has gone away" with scenarios {
     expect process.wait_for_exit(1m) == 141 and read_file("saved/level-2/hull.txt") == "tin"
   })
 }
+
+fn files_below(folder: Str) -> Map<Text, Text> {
+  var found = Map<Text, Text>()
+  main_host().edit_disk(disk => {
+    for path, bytes in disk.files {
+      if path.strip_prefix(folder) is some(rest) { found[rest] = bytes.utf8_lossy() }
+    }
+  })
+
+  found
+}
+
+fn rows_under(text: Str, title: Str) -> List<Text> {
+  (_, some(rest)) = text.cut_text("\n{title}\n") else return []
+  rest.cut_text("\n\n").0.lines().map(line => line.words().list().join(" "))
+}
+
+// Pretends to remove every folder that the report calls safe, and expects every content to be left.
+fn expect_nothing_lost(text: Str) {
+  safe = rows_under(text, "After the rescue")
+    .filter_map(row => "{try row.strip_suffix(" safe to remove, with all that's inside")}/")
+  tops = rows_under(text, "After the rescue").map(row => "{row.cut(' ').0}/")
+  var left = Set.of(files_below("saved/level-").values())
+  for path, contents in files_below("ship/") {
+    if not tops.any(top => path.starts_with(top)) { left.add(contents) }
+  }
+
+  for path, contents in files_below("ship/") {
+    if safe.any(top => path.starts_with(top)) { expect left.has(contents) }
+  }
+}
+
+// Tuesday's only work is what Monday's backup has twice.
+fn two_backups() -> Text {
+  same = "a=1 b=2 c=3"
+  nested("mon", [same, "{same} hull=tin parts/twin=tin"])
+    + " "
+    + nested("tue", ["", "{same} hull=tin"])
+}
+
+test "whichever system call fails, removing what a rescue calls safe loses nothing" with scenarios {
+  last_call = 220
+  call = each(0..=last_call)
+  with_ship(two_backups(), () => {
+    project = files_below("ship/")
+    main_host().edit_disk(disk => { disk.failing_calls = [call] })
+    result = run_command("ship --rescue saved")
+    main_host().edit_disk(disk => {
+      if call == last_call { expect disk.failing_calls != [] }  // So no call was left out.
+      disk.failing_calls = []
+      expect disk.is_folder("saved") == (result.exit_code != 2)
+    })
+
+    rescued = rows_under(result.stdout, "Rescued")
+    expect files_below("saved/").keys().sorted() == rescued
+    expect files_below("").size == project.size + rescued.size
+    expect (result.exit_code == 1) == result.stdout.contains("\nNot ")
+
+    scenarios.power_loss()
+    expect files_below("ship/") == project
+    saved = files_below("saved/")
+    for path in rescued {
+      (_, some(in_level)) = path.cut('/') else panic("a path begins with its level")
+      expect saved.get(path) == project["mon/{in_level}"]
+    }
+
+    if call == last_call { expect saved.size == rescued.size }
+    expect_nothing_lost(result.stdout)
+  })
+}
+
+test "after a kill or a power cut, a file under its final name is whole" with scenarios {
+  last_operation = 220
+  (operation, loses_power) = (each(1..=last_operation), each(false, true))
+  with_ship(two_backups(), () => {
+    (_, killed) = sim.pause_at_file_operation(
+      operation,
+      1m,
+      () => start_command("ship --rescue saved").wait_for_exit(2m),
+      caller => sim.kill(caller),
+    )
+
+    if operation == last_operation { expect killed is none }  // So no operation was left out.
+    if loses_power { scenarios.power_loss() }
+    expect files_below("saved/level-").all((_, contents) => contents == "tin")
+  })
+}
+
+test "a file that's written to during a rescue is never saved in part" with scenarios {
+  hull = "steel".repeat(60_000)  // It's copied in two pieces.
+  changed = "!{hull[2..]}!"
+  with_ship(nested("old", ["a=1 b=2", "a=1 b=2 hull={hull}"]), () => {
+    var outcomes = List<(Int, Bool, Text?)>()
+    for operation in 1..1000 {
+      write_file("ship/old/hull", hull)
+      (result, written) = sim.pause_at_file_operation(
+        operation,
+        1m,
+        () => run_command("ship --rescue saved{operation}"),
+        _ => write_file("ship/old/hull", changed),
+      )
+
+      saved = read_file("saved{operation}/level-1/hull")
+      outcomes.push((result.exit_code, result.stdout.contains("safe to remove"), saved))
+      if written is none { break }
+    }
+
+    outcomes.dedup()
+    expect outcomes == [(0, true, changed), (1, false, none), (0, true, hull)]
+  })
+}
+
+test "of two rescues to the same OUT, one is refused" with scenarios {
+  with_ship(nested("old", ["a=1 b=2", "a=1 b=2 hull=tin"]), () => {
+    for operation in 1..1000 {
+      arguments = "ship --rescue saved{operation}"
+      (first, some(second)) = sim.pause_at_file_operation(
+        operation,
+        1m,
+        () => run_command(arguments),
+        _ => run_command(arguments),
+      ) else break
+
+      expect [first.exit_code, second.exit_code].sorted() == [0, 2]
+      expect files_below("saved{operation}/") == Map.of_pairs([("level-1/hull", "tin")])
+    }
+  })
+}
+
+type Route = daily | may
+type Material = steel | tin | oak | glass
+
+// A copy is put inside one of the levels that were made before it.
+data Copied { inside: u8, route: Route, hull: Material, keel: Material }
+type Copies = List<Copied> where 1 <= it.size <= 6
+
+test "a rescue of a branching nest matches a plain model" (copies: Copies, too_big: Material?)
+    with scenarios {
+  var levels = Map<Text, [Material; 2]>.of_pairs([("", [:steel, :steel])])
+  for copied in copies {
+    levels["{levels.keys()[copied.inside % levels.size]}{copied.route}/"] = [
+      copied.hull,
+      copied.keel,
+    ]
+  }
+
+  var words = ""
+  for at, materials in levels {
+    words += "{at}a=1 {at}b=2 {at}c=3 "
+    for index, name in ["hull", "keel"] {
+      words += "{at}{name}={materials[index].name.repeat(if too_big == materials[index] { 9 } else { 1 })} "
+    }
+  }
+
+  with_ship(words, () => {
+    main_host().edit_disk(disk => { disk.max_file_size = 10 })
+    work = rows_under(run_command("ship").stdout, "Work with no copy higher up")
+      .filter(row => not row.starts_with("level 0"))
+      .map(row => "level-{row.words().list()[1]}/{row.last_bytes(4)}")
+    text = run_command("ship --rescue saved").stdout
+    (rescued, missed) = (rows_under(text, "Rescued"), rows_under(text, "Not rescued"))
+    expect rescued == work.filter(path => files_below("saved/").has(path))
+    expect missed
+      == work.filter(path => not rescued.has(path)).map(path => "{path}: it's too large")
+    expect_nothing_lost(text)
+
+    var advised = List<Text>()
+    for route in Route.all {
+      if not levels.has("{route}/") { continue }
+      is_needed = levels.any((at, materials) => {
+        at.starts_with("{route}/") and materials.any(each => each != :steel and too_big == each)
+      })
+
+      advised.push(
+        if is_needed {
+          "{route} keep: not all of it is rescued"
+        } else {
+          "{route} safe to remove, with all that's inside"
+        }
+      )
+    }
+
+    expect rows_under(text, "After the rescue") == advised
+  })
+}

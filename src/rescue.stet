@@ -28,6 +28,7 @@ pub fn rescue(survey: Survey, edit handles: Handles, out: Out) -> List<Attempt> 
     outcomes[at] = attempt(work[at], survey.tree, edit handles, out, edit buffer)
   }
 
+  out.end()
   List.filled_by(work.size, at => Attempt { work: work[at], outcome: outcomes[at] })
 }
 
