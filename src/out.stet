@@ -51,7 +51,9 @@ pub fn Out.save(
 
 // Keeps a power cut from bringing the last draft's name back. No saved file depends on this, so a
 // failure doesn't count.
-pub fn Out.end(self) { sync_names(@top) catch _ {} }
+pub fn Out.end(self) {
+  sync_names(@top) catch _ {}
+}
 
 fn Out.write_draft(
   self,

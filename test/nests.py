@@ -43,7 +43,7 @@ def nest(route, count, files_of):
         subprocess.run(["rm", "-rf", "ship"], check=True)
 
 
-def survey(open_files=None, inherited=0):
+def survey(open_files=None, inherited=0, options=()):
     """Returns the exit code, output and errors of a survey of ./ship."""
 
     def limit():
@@ -54,7 +54,7 @@ def survey(open_files=None, inherited=0):
             resource.setrlimit(resource.RLIMIT_NOFILE, (open_files, open_files))
 
     done = subprocess.run(
-        [os.environ["PROGRAM"], "ship"],
+        [os.environ["PROGRAM"], "ship", *options],
         stdin=subprocess.DEVNULL,
         capture_output=True,
         text=True,
@@ -64,10 +64,10 @@ def survey(open_files=None, inherited=0):
     return done.returncode, done.stdout, done.stderr
 
 
-def timed_survey(open_files=None):
+def timed_survey(open_files=None, options=()):
     """Returns the report on ./ship, and the processor time that the survey spent in its own code."""
     before = resource.getrusage(resource.RUSAGE_CHILDREN).ru_utime
-    code, report, errors = survey(open_files)
+    code, report, errors = survey(open_files, options=options)
     after = resource.getrusage(resource.RUSAGE_CHILDREN).ru_utime
     expect((code, errors), (0, ""))
     return report, after - before
