@@ -1,12 +1,75 @@
 // Decides which folders can go after a rescue.
+import ./doubt { is_doubtful }
+import ./nesting { owns }
 import ./rescue { Attempt }
 import ./survey { Survey }
-import ./tree { ContentId, FolderId }
+import ./tree { ContentId, File, FolderId }
 
 pub type Advice = keep | check_first | safe
 
+spec fn was_rescued(attempts: [Attempt], content: ContentId) -> Bool {
+  any each in attempts { each.outcome is :rescued and each.work.content == content }
+}
+
+// Whether a file was compared, and has a copy in level 0 or among what was rescued.
+spec fn is_saved(survey: Survey, attempts: [Attempt], file: File) -> Bool {
+  file is :compared(content) and (survey.level_has(0, file) or was_rescued(attempts, content))
+}
+
+spec fn lacks_a_copy(survey: Survey, attempts: [Attempt], id: FolderId) -> Bool {
+  Int(id) < survey.tree.folders.size
+    and any file in survey.tree.folders[id].files.values() { not is_saved(survey, attempts, file) }
+}
+
+spec fn has_unreadable(attempts: [Attempt], id: FolderId) -> Bool {
+  any each in attempts { each.outcome is :unreadable(_) and each.work.folder == id }
+}
+
+// Whether this folder itself has a file that isn't saved, or that the rescue couldn't read.
+spec fn has_unsaved_file(survey: Survey, attempts: [Attempt], id: FolderId) -> Bool {
+  lacks_a_copy(survey, attempts, id) or has_unreadable(attempts, id)
+}
+
+// Whether a folder goes if someone removes every level that's called safe.
+spec fn goes(survey: Survey, advice: [Advice], id: FolderId) -> Bool {
+  any number, level in survey.nest.levels {
+    advice.get(number) is some(:safe) and survey.tree.is_within(id, level.root)
+  }
+}
+
+spec fn stays(survey: Survey, advice: [Advice], file: File) -> Bool {
+  any id: FolderId {
+    owns(survey.tree, survey.nest.levels, 0, id)
+      and survey.tree.has(id, file)
+      and not goes(survey, advice, id)
+  }
+}
+
 // Returns the advice on each level's folder, with all that's inside it.
 pub fn advise(survey: Survey, attempts: [Attempt]) -> List<Advice> {
+  claim result.size == survey.nest.levels.size
+  claim every number, level in survey.nest.levels {
+    (result[number] is :keep)
+      == (number == 0 or any id: FolderId {
+        survey.tree.is_within(id, level.root) and has_unsaved_file(survey, attempts, id)
+      })
+  }
+
+  claim every number, advised in result {
+    advised is :keep
+      or (advised is :check_first) == is_doubtful(survey.tree, survey.nest.levels, number)
+  }
+
+  // The harm: with all that's called safe removed at once, each file that went is still somewhere.
+  claim every id: FolderId {
+    every file: File {
+      if survey.tree.has(id, file) and goes(survey, result, id) {
+        file is :compared(content)
+          and (was_rescued(attempts, content) or stays(survey, result, file))
+      }
+    }
+  }
+
   needed = survey.tree.folders_around(folders_with_unsaved_files(survey, attempts))
   var advice = List<Advice>()
   for number, level in survey.nest.levels {
@@ -21,20 +84,35 @@ pub fn advise(survey: Survey, attempts: [Attempt]) -> List<Advice> {
     )
   }
 
+  // No folder of level 0 is inside another level.
+  prove every id: FolderId {
+    if owns(survey.tree, survey.nest.levels, 0, id) { not goes(survey, advice, id) }
+  }
+
   advice
 }
 
 fn folders_with_unsaved_files(survey: Survey, attempts: [Attempt]) -> List<FolderId> {
+  claim every id: FolderId { result.has(id) == has_unsaved_file(survey, attempts, id) }
+
   saved = saved_contents(survey, attempts)
   var found = Set<FolderId>()
   for id: FolderId, folder in survey.tree.folders {
+    invariant every done: FolderId {
+      found.has(done) == (Int(done) < Int(id) and lacks_a_copy(survey, attempts, done))
+    }
+
     if not folder.files.values().all(file => file is :compared(content) and saved.has(content)) {
       found.add(id)
     }
   }
 
   // Such a file may have new bytes by now, so a twin that was rescued is no copy of it.
-  for each in attempts {
+  for at, each in attempts {
+    invariant every id: FolderId {
+      found.has(id) == (lacks_a_copy(survey, attempts, id) or has_unreadable(attempts[..at], id))
+    }
+
     if each.outcome is :unreadable(_) { found.add(each.work.folder) }
   }
 
@@ -42,6 +120,10 @@ fn folders_with_unsaved_files(survey: Survey, attempts: [Attempt]) -> List<Folde
 }
 
 fn saved_contents(survey: Survey, attempts: [Attempt]) -> Set<ContentId> {
+  claim every content: ContentId {
+    result.has(content) == is_saved(survey, attempts, :compared(content))
+  }
+
   var saved = survey.project_contents()
   for each in attempts {
     if each.outcome is :rescued { saved.add(each.work.content) }

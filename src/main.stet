@@ -34,8 +34,14 @@ fn run_survey(folder: Path) -> Answer {
   Answer { report: report.report(found), is_complete: found.is_complete() }
 }
 
-// It fails only before it has made anything.
 fn run_rescue(folder: Path, out: cli.File) -> Answer {
+  // It writes only by making OUT, once that's known to be outside the project, and saving in it.
+  claim never uses files except [files.read, Out.make, Out.save, Out.end]
+  claim before Out.make(path) { path == out.path() and refusal.check_outside returned _ }
+
+  // A refusal has made nothing.
+  claim if fails { Out.make never returned _ }
+
   top = io.Folder.open_to_read(folder)
   refusal.check_early(out.setting(), folder)
   found = Survey.of(descent.descend(top, handle_capacity(), :rescue))
@@ -52,8 +58,10 @@ fn run_rescue(folder: Path, out: cli.File) -> Answer {
 fn main() -> u8 {
   // Without --rescue, nothing is written.
   claim never uses files except [files.read, run_rescue]
-  claim before run_rescue(_, _) {
-    any cli.read<Options>(_, _, _, _, _) returned options { options.rescue is not none }
+  claim before run_rescue(_, given) {
+    any cli.read<Options>(_, _, _, _, _) returned options {
+      options.rescue is some(named) and identical(named, given)
+    }
   }
 
   options = cli.read<Options>("untangle") catch e { return cli.report(e) }

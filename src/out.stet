@@ -20,6 +20,19 @@ pub type Unwritable { pub reason: FsError }
 
 // Makes a new, private folder. If it fails, it has made nothing.
 pub fn Out.make(path: Path) -> Out {
+  // It changes only `path`, and only if nothing had that name before.
+  claim never uses files except [
+    file_details.make_folder,
+    file_details.chmod,
+    io.sync_parent,
+    io.Folder.open_to_edit,
+    io.remove,
+  ]
+  claim before file_details.make_folder(made, _, _) { made == path }
+  claim before file_details.chmod(changed, _) { file_details.make_folder(changed) returned _ }
+  claim before io.Folder.open_to_edit(opened) { file_details.make_folder(opened) returned _ }
+  claim before io.remove(removed, _) { file_details.make_folder(removed) returned _ }
+
   file_details.make_folder(path, private_mode, durable: false)
   {
     file_details.chmod(path, private_mode)  // The umask may have taken even the owner's bits.
@@ -40,6 +53,34 @@ pub fn Out.save(
   details: disk.Details,
   fill: fn(fn([u8]) fails Unwritable) fails FsError | Unwritable,
 ) fails FsError | Unwritable {
+  // It has no way to replace a file, or to open an old one for writing.
+  claim never uses files except [
+    files.read,
+    Disk.open,
+    Disk.write_at,
+    Disk.sync,
+    Disk.close,
+    Fs.mkdir,
+    FileControl.chmod_in,
+    FileControl.set_times_in,
+    FileControl.rename_new_in,
+    FileControl.remove_in,
+    FileControl.remove_folder_in,
+  ]
+  claim before Disk.open(at, mode, _) { at is :below(_, _) and mode is :read | :create_new }
+  claim before Fs.mkdir(at, _) { at is :below(_, _) }
+
+  // A file gets its name only once it's whole and on the disk.
+  claim before FileControl.rename_new_in(_, _, _, _) { Out.write_draft returned _ }
+
+  // Then its name is synced too.
+  claim if succeeds {
+    FileControl.rename_new_in returned :done
+      and after FileControl.rename_new_in(_, _, _, _) returned _ {
+        Disk.sync returned :done or Disk.sync returned :failed(:invalid)
+      }
+  }
+
   {
     @write_draft(details, fill)
     @publish(folders, name) catch reason { fail Unwritable { reason } }
@@ -60,6 +101,8 @@ fn Out.write_draft(
   details: disk.Details,
   fill: fn(fn([u8]) fails Unwritable) fails FsError | Unwritable,
 ) fails FsError | Unwritable {
+  claim if succeeds { finish returned _ }
+
   draft = match take Disk.open(@top.entry(draft_name), :create_new, :private) {
     :ok(file) => file
     :failed(reason) => fail Unwritable { reason }
@@ -75,6 +118,8 @@ fn Out.write_draft(
 }
 
 fn finish(draft: OpenFile, details: disk.Details) {
+  claim if succeeds { Disk.sync returned :done }
+
   if FileControl.chmod_in(draft, "", details.bits) is :failed(reason) { fail reason }
   if FileControl.set_times_in(draft, "", details.modified, details.accessed) is :failed(reason) {
     fail reason

@@ -33,6 +33,8 @@ pub fn rescue(survey: Survey, edit handles: Handles, out: Out) -> List<Attempt> 
 }
 
 fn attempt(work: Work, tree: Tree, edit handles: Handles, out: Out, edit buffer: [u8]) -> Outcome {
+  claim if result is :rescued { Out.save returned _ }
+
   path = path_in_out(work)
   var folders = path.split('/').list()
   name = folders.pop() else panic("a path ends with a name")
@@ -60,6 +62,9 @@ fn attempt(work: Work, tree: Tree, edit handles: Handles, out: Out, edit buffer:
 pub fn path_in_out(work: Work) -> Text { "level-{work.level}/{work.path}" }
 
 fn copy_file(from: OpenFile, name: Str, stamp: Stamp, out: Out, folders: [Str], edit buffer: [u8]) {
+  // Every piece comes from the file as the survey saw it.
+  claim before disk.Source.read_piece(opened, _, _) { opened.stamp == stamp }
+
   source = disk.open_file(from, name)
   if source.stamp != stamp { fail FsError.changed }
 

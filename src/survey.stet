@@ -59,12 +59,15 @@ pub type Survey {
   pub readonly is_removable: List<Bool>,
   pub readonly is_doubtful: List<Bool>,
 }
+  claim is_nest_of(@tree, @nest.levels)
+  claim @files.size > 0
+    and @files[0].map(own => own.file) == files_of(@tree, @nest.levels, 0, @tree.folders.size)
   claim every number, doubted in @is_doubtful {
     doubted == doubt.is_doubtful(@tree, @nest.levels, number)
   }
 
 // Whether a folder that's part of level `number` has such a file.
-spec fn Survey.level_has(self, number: Int, file: File) -> Bool {
+pub spec fn Survey.level_has(self, number: Int, file: File) -> Bool {
   any id: FolderId {
     owns(@tree, @nest.levels, number, id) and @tree.has(id, file)
   }
@@ -163,8 +166,16 @@ pub fn Survey.is_complete(self) -> Bool {
 
 // Returns what level 0 holds.
 pub fn Survey.project_contents(self) -> Set<ContentId> {
+  claim every content: ContentId { result.has(content) == @level_has(0, :compared(content)) } by {
+    lists_the_level(@tree, @nest.levels, 0, @tree.folders.size, :compared(content))
+  }
+
   var contents = Set<ContentId>()
-  for own in @files[0] {
+  for at, own in @files[0] {
+    invariant every content: ContentId {
+      contents.has(content) == @files[0][..at].map(each => each.file).has(:compared(content))
+    }
+
     if own.file is :compared(content) { contents.add(content) }
   }
 
