@@ -22,24 +22,35 @@ pub type Unwritable { pub reason: FsError }
 pub fn Out.make(path: Path) -> Out {
   // It changes only `path`, and only if nothing had that name before.
   claim never uses files except [
+    files.read,
     file_details.make_folder,
     file_details.chmod,
     io.sync_parent,
     io.Folder.open_to_edit,
-    io.remove,
+    io.remove_folder_if_empty,
   ]
   claim before file_details.make_folder(made, _, _) { made == path }
   claim before file_details.chmod(changed, _) { file_details.make_folder(changed) returned _ }
   claim before io.Folder.open_to_edit(opened) { file_details.make_folder(opened) returned _ }
-  claim before io.remove(removed, _) { file_details.make_folder(removed) returned _ }
+  claim before io.remove_folder_if_empty(removed, _) {
+    file_details.make_folder(removed) returned _
+  }
 
   file_details.make_folder(path, private_mode, durable: false)
   {
     file_details.chmod(path, private_mode)  // The umask may have taken even the owner's bits.
     io.sync_parent(path)
-    Out { top: io.Folder.open_to_edit(path).into_handle() }
+    folder = io.Folder.open_to_edit(path)
+
+    // If a link has taken its place, that may have opened a folder of the project.
+    is_ours = folder.stat() is some(opened)
+      and io.stat_no_follow(path) is some(named)
+      and opened.is_same_file(named)
+    if not is_ours { fail io.error(path, :changed) }
+    Out { top: folder.into_handle() }
   } catch e {
-    io.remove(path, durable: false) catch _ {}  // The first failure is the one to report.
+    // The first failure is the one to report.
+    _ = io.remove_folder_if_empty(path, durable: false) catch _ {}
     fail e
   }
 }

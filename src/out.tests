@@ -43,8 +43,11 @@ test "neither OUT nor a file in it replaces anything" {
   expect all_in_out() == ["a", "a/hull"] and io.read_text("saved/a/hull") == "steel"
 }
 
+const last_call = 40
+
 test "an OUT that couldn't be finished isn't left" {
-  Fs.failing_calls = [each(0..12)]
+  call = each(0..=last_call)
+  Fs.failing_calls = [call]
   was_made = {
     _ = Out.make("saved")
     true
@@ -52,8 +55,18 @@ test "an OUT that couldn't be finished isn't left" {
     false
   }
 
+  if call == last_call { expect Fs.failing_calls != [] }  // So no call was left out.
   Fs.failing_calls = []
   expect io.exists("saved") == was_made
+}
+
+test "a link that has taken the new OUT's place isn't used" {
+  io.make_folders("ship")
+  file_details.make_symlink("ship", "saved")
+  Fs.mkdir.answer_next(:done)
+  FileControl.chmod_in.answer_next(:done)
+  expect Out.make(each("saved", "./saved")) fails io.Error { reason: :changed, .. }
+  expect io.exists("saved")
 }
 
 test "a path may be longer than the system takes, and a name as long" {
@@ -72,8 +85,6 @@ test "a file whose source fails halfway leaves nothing" {
 
   expect all_in_out() == []
 }
-
-const last_call = 40
 
 test "whichever call fails, a file is either on the disk or has left no trace" {
   out = Out.make("saved")
