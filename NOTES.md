@@ -42,7 +42,7 @@ The owner has settled these:
 - A file has changed if its inode, its size or its change time has, even if its bytes haven't.
 - A report that can't be written makes the exit code 3, even if it would have been 1. If its reader has gone away, as after `| head`, the code is 141.
 - In names, control characters and bytes that aren't UTF-8 are printed as `\x0a`, and a backslash as `\\`.
-- If OUT exists and is inside FOLDER too, the refusal says "exists". If its parent is missing, it says that. OUT is also "inside" if its parent is one of FOLDER's folders, mounted somewhere else.
+- If OUT exists and is inside FOLDER too, the refusal says "exists". If its parent is missing, it says that. OUT is also "inside" if its parent is one of FOLDER's folders, mounted somewhere else. If the folders above OUT can't all be looked at, and part of FOLDER couldn't be read, it's refused too, since it might be inside.
 - A file that the rescue can't read, or finds changed, makes its folder "keep" even if a twin of it was rescued, since its bytes are no longer known. One that only couldn't be written doesn't, if its twin was rescued.
 - A link has changed if its target has. A rescued link has the link's own time and bits.
 - Rescued files belong to whoever ran the rescue, and have no set-user-ID, set-group-ID or sticky bit. The folders in OUT are private, as OUT is. A disk that ignores modes, or rounds times, keeps what it can.
