@@ -104,6 +104,9 @@ pub fn Out.save(
 // Keeps a power cut from bringing the last draft's name back. No saved file depends on this, so a
 // failure doesn't count.
 pub fn Out.end(self) {
+  claim never uses files except [Disk.open, Disk.sync]
+  claim before Disk.open(_, mode, _) { mode is :read }
+
   sync_names(@top) catch _ {}
 }
 
