@@ -1,7 +1,8 @@
 # Notes
 
 ## Open questions about the spec
-- **Should a link that's saved as text keep the link's own bits?** The ticket gives each rescued file its original's bits, so it does. But on Linux a link's are always rwxrwxrwx, which is more than a plain file needs once it's moved out of OUT.
+- **May a folder be called safe to remove if that would lose only skipped files?** The ticket says that a skipped file isn't work, but not that it may be lost. SPEC.md and rules 1 and 8 ask for a copy of *every* file, so a skipped file with no copy still keeps its level, and its folder after a rescue. An old .git may hold the only copy of a commit. The cost is that with `--skip .git`, a nest will often stay at "keep" though all the work is rescued.
+- **Should a skipped file that can't be compared be left out of the report?** By rule 2 it's still under "Not compared", and keeps its level. As the ticket says, it doesn't change the exit code.
 
 The owner has settled these:
 - **A copy under another name counts.** If hull.txt in one level has the same bytes as old/hull.bak in a kept level, it has a copy. The report names that copy.
@@ -10,6 +11,7 @@ The owner has settled these:
 - **Uncertain copies aren't levels,** and are part of the level around them: a backup under a name of its own from when the project was much smaller, a single copy in which most names changed, two backups in a row that share nothing with their neighbors, and the newest backup of a project that was just begun again, unless it has the project's name. Nothing in them is called redundant at level 0, but their files aren't lined up with the project's.
 - **Only contents keep a level.** An executable bit, an empty folder, an empty file's name or a link that points into it doesn't.
 - **The survey only reads.** Only `--rescue` writes, and the user removes the folders.
+- **A link that's saved as text is rw-------,** and has the link's own time.
 - **These limits are accepted:** the survey is slow at a limit of 7 or 8 open files, hard-linked copies are read in full, and a change after a file's last reading goes unseen.
 
 ## Rules that must always hold
@@ -23,6 +25,8 @@ The owner has settled these:
 8. Removing everything that's called safe to remove, all at once, loses no work. After a rescue, even one that partly failed, each removed file's contents are still in level 0 or in OUT.
 9. A rescue writes only in the new OUT. It never changes the project, and never replaces anything. A refusal makes nothing.
 10. A file under its final name in OUT is whole, even after a kill. All that's reported as rescued is on the disk before the report is printed.
+11. A skipped file is never copied to OUT.
+12. Skipping a name never hides work that isn't skipped. A skipped file never counts as a copy of one that isn't.
 
 ## Other rules
 - A folder is laid out like the level around it if they share a file's path, and enough of their names match. If the folder's name or route repeats, that's half of the smaller side's names. If not, it's most of the larger side's, and a third of the shared files must be identical.
@@ -38,12 +42,16 @@ The owner has settled these:
 - "Beside the copies" covers the first folder of each route from level 0, such as old/ in old/2026/ship. It gives one path for each content that level 0 has only there.
 - Only contents are compared. Times, modes, owners, extended attributes and empty folders don't keep a level, and any empty file is a copy of any other.
 - A symbolic link is compared by the text of its target, and only with other links. FOLDER itself may be a link.
-- A pipe, a socket, a device, a file that changed while it was being compared, and a folder that's mounted in the tree a second time aren't compared. Each keeps its level, and makes the exit code 1.
+- A pipe, a socket, a device, a file that changed while it was being compared, and a folder that's mounted in the tree a second time aren't compared. Each keeps its level, and makes the exit code 1 unless it's skipped.
 - A file has changed if its inode, its size or its change time has, even if its bytes haven't.
 - A report that can't be written makes the exit code 3, even if it would have been 1. If its reader has gone away, as after `| head`, the code is 141.
 - In names, control characters and bytes that aren't UTF-8 are printed as `\x0a`, and a backslash as `\\`.
 - If OUT exists and is inside FOLDER too, the refusal says "exists". If its parent is missing, it says that. OUT is also "inside" if its parent is one of FOLDER's folders, mounted somewhere else. If the folders above OUT can't all be looked at, and part of FOLDER couldn't be read, it's refused too, since it might be inside.
 - A file that the rescue can't read, or finds changed, makes its folder "keep" even if a twin of it was rescued, since its bytes are no longer known. One that only couldn't be written doesn't, if its twin was rescued.
-- A link has changed if its target has. A rescued link has the link's own time and bits.
+- A link has changed if its target has.
 - Rescued files belong to whoever ran the rescue, and have no set-user-ID, set-group-ID or sticky bit. The folders in OUT are private, as OUT is. A disk that ignores modes, or rounds times, keeps what it can.
 - A file that isn't rescued leaves no part of itself in OUT, and no empty folder, unless the disk refuses to remove them. A rescue that's killed may leave OUT/unfinished and empty folders.
+- A skipped file's own copy may be any file with its bytes, skipped or not.
+- A level inside a folder with a skipped name isn't skipped, since its files' paths begin at its own top. A backup there that isn't taken for a level is.
+- A folder that can't be entered counts as one file, so it's skipped if its path has a skipped name.
+- A NAME may begin with a dash, as in `--skip -old`.
