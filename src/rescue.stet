@@ -9,6 +9,9 @@ import ./versions { Work }
 
 const piece_bytes = 1 << 18
 
+// A link's own bits are rwxrwxrwx, which is too much for the plain file that it becomes.
+const saved_link_bits = 0o600
+
 // If a file is unreadable, it may no longer have the bytes that the survey read.
 pub type Outcome = rescued | unreadable(FsError) | unwritable(FsError)
 
@@ -80,7 +83,7 @@ fn copy_file(from: OpenFile, name: Str, stamp: Stamp, out: Out, folders: [Str], 
 }
 
 fn copy_link(from: OpenFile, name: Str, target: Str, out: Out, folders: [Str]) {
-  details = disk.link_details(from, name)
+  details = disk.Details { ..disk.link_details(from, name), bits: saved_link_bits }
   if disk.link_target(from, name) != target { fail FsError.changed }
   out.save(folders, name, details, add => add(system.raw_name_bytes(target)))
 }

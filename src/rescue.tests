@@ -42,13 +42,14 @@ test "a rescued file has the original's bytes, time and bits, but no set-user-ID
     and (saved.mode, saved.modified, saved.links) == (0o571, modified, 1)
 }
 
-test "a link is saved as its target's text" {
+test "a link is saved as its target's text, which only its owner may read or write" {
   back_up("")
   Fs.write_file("diary", "secret")
   file_details.make_symlink("../../diary", "ship/ship/link")
   expect outcomes_of(survey_ship(), Out.make("saved")) == [:rescued]
   expect io.stat_no_follow("saved/level-1/link")?.kind == :file
   expect io.read_text("saved/level-1/link") == "../../diary"
+  expect file_details.metadata("saved/level-1/link", false)?.mode == 0o600
 }
 
 type Change = rewritten | removed | made_a_link

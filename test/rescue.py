@@ -56,7 +56,8 @@ with nest("backup/ship", 2, lambda _: SAME):
     for path in Path("odd/level-1").iterdir():
         saved, original = path.lstat(), (old / path.name).lstat()
         expect(path.read_bytes(), b"/etc/\xfe" if path.name == "link" else b"tin")
-        expect(saved.st_mode, stat.S_IFREG | original.st_mode & 0o777)
+        bits = 0o600 if path.name == "link" else original.st_mode & 0o777
+        expect(saved.st_mode, stat.S_IFREG | bits)
         expect((saved.st_mtime_ns, saved.st_nlink), (original.st_mtime_ns, 1))
 
     # OUT stays if the report can't be written.
