@@ -12,10 +12,10 @@ pub fn report(survey: Survey) -> Text {
   var text = summary(survey)
   if survey.nest.levels.size > 1 {
     text += section("Nesting", by_level(survey, number => [whereabouts(survey, number)]))
-    text += section("Verdicts", by_level(survey, number => verdict_cells(survey, number)))
-    text += work_beside_copies(survey)
 
     homes = versions.homes_of(survey)
+    text += section("Verdicts", by_level(survey, number => verdict_cells(survey, homes, number)))
+    text += work_beside_copies(survey)
     text += section("Work with no copy higher up", unique_work(survey, homes))
     text += version_sections(survey, versions.histories_of(survey, homes))
   }
@@ -95,7 +95,7 @@ fn whereabouts(survey: Survey, number: Size) -> Text {
   "{shown(level.route)} in {if outer == number - 1 { "the level before" } else { "level {outer}" }}"
 }
 
-fn verdict_cells(survey: Survey, number: Size) -> List<Text> {
+fn verdict_cells(survey: Survey, homes: Map<ContentId, Home>, number: Size) -> List<Text> {
   // A level is called safe to remove just if removing it loses nothing, and it isn't doubtful.
   claim result.has("safe to remove, with all that's inside")
     == (survey.verdicts[number] is :redundant
@@ -117,8 +117,15 @@ fn verdict_cells(survey: Survey, number: Size) -> List<Text> {
       "keep",
       "not all of it could be compared",
     ]
-    :kept => ["keep", "has work that's nowhere higher up"]
+    :kept if has_work(survey, homes, number) => ["keep", "has work that's nowhere higher up"]
+    :kept => ["keep", "has skipped files that are nowhere higher up"]
   }
+}
+
+fn has_work(survey: Survey, homes: Map<ContentId, Home>, number: Size) -> Bool {
+  survey.files[number].any(
+    own => own.work() is some(content) and homes[content].place.level == number
+  )
 }
 
 fn advice_rows(survey: Survey, advised: [Advice]) -> List<List<Text>> {

@@ -1,7 +1,9 @@
 // Reads the printed report as its user would, since that's what they act on.
 import ./samples { nested, tree_of }
 
-fn report_on(words: Str) -> Text { report(Survey.of(tree_of(words))) }
+fn report_on(words: Str, skipped: [Text] = []) -> Text {
+  report(Survey.of(tree_of(words), Set.of(skipped)))
+}
 
 test "the report on copies side by side" {
   (ship, older) = ("hull=steel engines=ion", "hull=tin engines=ion")
@@ -85,6 +87,39 @@ test "no name can steer the terminal, in any section" {
       `level 2  pipe\x1b: it's a pipe`,
     )
   )
+}
+
+test "a skipped file with no copy keeps its level, though it isn't listed as work" {
+  same = "a=1 b=2 c=3"
+  words =
+    nested("old", ["{same} .git/index=new", same, "{same} .git/index=old", "{same} .git/index=old"])
+  expected = """
+    Verdicts
+      level 0  keep       the project itself
+      level 1  redundant  but don't remove it: a kept level is inside
+      level 2  keep       has skipped files that are nowhere higher up
+      level 3  redundant  safe to remove, with all that's inside
+
+    3 files have no version but the one in level 0.
+
+    """
+  expect report_on(words, [".git"]).ends_with(expected)
+}
+
+test "a skipped file is never named as the copy of one that isn't" {
+  same = "a=1 b=2 c=3"
+  text = report_on(nested("old", ["{same} build/hull=tin parts/spare=tin", "{same} hull=tin"]), [
+    "build",
+  ])
+  expect text.contains("3 bytes  kept in level 0 as parts/spare  found in level 1")
+}
+
+test "what's beside the copies is still listed if its only other copy is skipped" {
+  same = "a=1 b=2 c=3"
+  words =
+    nested("backup/ship", ["{same} backup/cache=diary backup/notes=diary cache/notes=diary", same])
+  expect rows_of(report_on(words, ["cache"]), "Beside the copies, but not in one, so keep it")
+    == [(0, "backup/notes")]
 }
 
 // Returns a section's rows, with a row such as "levels 2-4 …" repeated for each of its levels.

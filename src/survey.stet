@@ -1,6 +1,7 @@
 // Lines the levels up: which files each one holds, at which paths, and what that means for it.
 import ./doubt
 import ./nesting { Level, Nest, is_nest_of, owns }
+import ./skips { Skips }
 import ./tree { ContentId, File, FolderId, Tree }
 import ./verdicts { Holdings, Verdict }
 
@@ -45,12 +46,18 @@ pub fn Paths.are_inside(self, folders: Set<Text>) -> SideTable<PathId, Bool> {
   is_inside
 }
 
-pub data OwnFile { folder: FolderId, path: PathId, file: File }
+pub data OwnFile { folder: FolderId, path: PathId, file: File, is_skipped: Bool }
+
+// Returns what a file holds, if that can be work: it was compared, and it isn't skipped.
+pub fn OwnFile.work(self) -> ContentId? {
+  if @file is :compared(content) and not @is_skipped { content } else { none }
+}
 
 // The lists have an item for each level.
 pub type Survey {
   pub readonly tree: Tree,
   pub readonly nest: Nest,
+  pub readonly skips: Skips,
   pub readonly paths: Paths,
   // A level's own files are those that aren't in a level inside it.
   pub readonly files: List<List<OwnFile>>,
@@ -109,7 +116,7 @@ spec fn Survey.loses_nothing(self) -> Bool {
   }
 }
 
-pub fn Survey.of(take tree: Tree) -> Survey {
+pub fn Survey.of(take tree: Tree, skipped_names: Set<Text> = Set()) -> Survey {
   claim identical(result.tree, tree) and is_nest_of(tree, result.nest.levels)
   claim result.files.size == result.nest.levels.size
     and result.verdicts.size == result.nest.levels.size
@@ -148,20 +155,22 @@ pub fn Survey.of(take tree: Tree) -> Survey {
   claim result.loses_nothing()
 
   nest = nesting.find_levels(tree)
+  skips = Skips.find(tree, nest.levels, skipped_names)
   var paths = Paths {}
-  files = share_out_files(tree, nest.levels, edit paths)
+  files = share_out_files(tree, nest.levels, skips, edit paths)
   holdings = List.filled_by(files.size, number => holdings_of(nest.levels[number], files[number]))
   judged = verdicts.judge(holdings)
   is_removable = verdicts.find_removable(holdings, judged)
   is_doubtful = doubt.find_doubtful(tree, nest.levels)
-  survey = Survey { tree, nest, paths, files, verdicts: judged, is_removable, is_doubtful }
+  survey = Survey { tree, nest, skips, paths, files, verdicts: judged, is_removable, is_doubtful }
   proof holdings_match_the_tree(survey, holdings)
   proof nothing_is_lost(survey)
   survey
 }
 
+// Whether every file that isn't skipped was compared.
 pub fn Survey.is_complete(self) -> Bool {
-  @files.all(level => level.all(own => own.file is :compared(_)))
+  @files.all(level => level.all(own => own.is_skipped or own.file is :compared(_)))
 }
 
 // Returns what level 0 holds.
@@ -204,7 +213,12 @@ spec fn files_of(tree: Tree, levels: [Level], number: Int, count: Int) -> [File]
 }
 
 // Gives every file in the tree to the nearest level above it.
-fn share_out_files(tree: Tree, levels: [Level], edit paths: Paths) -> List<List<OwnFile>> {
+fn share_out_files(
+  tree: Tree,
+  levels: [Level],
+  skips: Skips,
+  edit paths: Paths,
+) -> List<List<OwnFile>> {
   proved require is_nest_of(tree, levels)
 
   claim result.size == levels.size
@@ -263,6 +277,7 @@ fn share_out_files(tree: Tree, levels: [Level], edit paths: Paths) -> List<List<
         folder: id,
         path: paths.id_of(position.path, name),
         file,
+        is_skipped: skips.takes(id, name),
       })
     }
   }
@@ -287,6 +302,7 @@ fn holdings_of(level: Level, files: [OwnFile]) -> Holdings {
   var holdings = Holdings { contents: [], has_unchecked: false, outer: level.outer }
   for own in files {
     match own.file {
+      :compared(content) if own.is_skipped => holdings.skipped.push(Int(content))
       :compared(content) => holdings.contents.push(Int(content))
       :unchecked(_) => holdings.has_unchecked = true
     }

@@ -128,3 +128,14 @@ test "any problem keeps its level, and is reported" (problem: tree.Problem) {
   expect not survey.is_complete()
   expect report.report(survey).contains("Not compared\n  level 2  odd: ")
 }
+
+test "a skipped problem still keeps its level and is reported, but the survey is complete" (
+  problem: tree.Problem,
+) {
+  var found = tree_of(nested("old", ["a=1 b=2", "a=1 b=2", "a=1 b=2"]))
+  found.put_file(FolderId.at(found.folders, 2), "odd", :unchecked(problem))
+  survey = Survey.of(found, Set.of(["odd"]))
+  expect survey.verdicts == [:kept, :redundant, :kept] and not survey.is_removable.has(true)
+  expect survey.is_complete()
+  expect report.report(survey).contains("Not compared\n  level 2  odd: ")
+}

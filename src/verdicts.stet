@@ -2,7 +2,9 @@
 
 pub data Holdings {
   // An id for each of the level's own files that was compared. Equal ids mean identical bytes.
+  // Those of the files that are skipped are in `skipped`, and the rest are in `contents`.
   contents: List<Int>,
+  skipped: List<Int> = [],
   has_unchecked: Bool,
   // The level that this one is directly inside.
   outer: Size?,
@@ -20,16 +22,36 @@ spec fn is_kept_above(levels: [Holdings], verdicts: [Verdict], number: Int, cont
   }
 }
 
+pub spec fn is_skipped_above(levels: [Holdings], number: Int, content: Int) -> Bool {
+  any above in 0..min(number, levels.size) { levels[above].skipped.has(content) }
+}
+
+spec fn is_kept_skipped_above(
+  levels: [Holdings],
+  verdicts: [Verdict],
+  number: Int,
+  content: Int,
+) -> Bool {
+  any above in 0..min(number, min(levels.size, verdicts.size)) {
+    verdicts[above] is :kept and levels[above].skipped.has(content)
+  }
+}
+
 // `levels` begins with the project itself, and goes from higher to lower.
 pub fn judge(levels: [Holdings]) -> List<Verdict> {
   claim result.size == levels.size
 
   // A redundant level was read in full, and each of its files has a copy in a kept level above.
+  // Only a skipped file may have a skipped one as that copy.
   claim every number, level in levels {
     if result[number] is :redundant {
       number > 0
         and not level.has_unchecked
-        and every content in level.contents { is_kept_above(levels, result, number, content) }
+        and (every content in level.contents { is_kept_above(levels, result, number, content) })
+        and every content in level.skipped {
+          is_kept_above(levels, result, number, content)
+            or is_kept_skipped_above(levels, result, number, content)
+        }
     }
   }
 
@@ -38,7 +60,11 @@ pub fn judge(levels: [Holdings]) -> List<Verdict> {
     if result[number] is :kept {
       number == 0
         or level.has_unchecked
-        or any content in level.contents { not is_held_above(levels, number, content) }
+        or (any content in level.contents { not is_held_above(levels, number, content) })
+        or any content in level.skipped {
+          not is_held_above(levels, number, content)
+            and not is_skipped_above(levels, number, content)
+        }
     }
   }
 
@@ -49,7 +75,16 @@ pub fn judge(levels: [Holdings]) -> List<Verdict> {
     }
   }
 
-  var verdicts = List<Verdict>(), saved = Set<Int>()
+  claim every level in levels {
+    every content in level.skipped {
+      any number, verdict in result {
+        verdict is :kept
+          and (levels[number].contents.has(content) or levels[number].skipped.has(content))
+      }
+    }
+  }
+
+  var verdicts = List<Verdict>(), saved = Set<Int>(), saved_skipped = Set<Int>()
   for number, level in levels {
     invariant verdicts.size == number
     invariant every content in saved { is_kept_above(levels, verdicts, number, content) }
@@ -57,11 +92,23 @@ pub fn judge(levels: [Holdings]) -> List<Verdict> {
       every content in levels[done].contents { saved.has(content) }
     }
 
-    if number > 0 and not level.has_unchecked and level.contents.all(each => saved.has(each)) {
+    invariant every content in saved_skipped {
+      is_kept_skipped_above(levels, verdicts, number, content)
+    }
+
+    invariant every done in 0..number {
+      every content in levels[done].skipped { saved.has(content) or saved_skipped.has(content) }
+    }
+
+    if number > 0
+        and not level.has_unchecked
+        and level.contents.all(each => saved.has(each))
+        and level.skipped.all(each => saved.has(each) or saved_skipped.has(each)) {
       verdicts.push(:redundant)
     } else {
       verdicts.push(:kept)
       saved.extend(level.contents)
+      saved_skipped.extend(level.skipped)
     }
   }
 

@@ -26,6 +26,18 @@ test "a level with something unchecked is kept" {
   expect judge(levels) == [:kept, :kept, :redundant]
 }
 
+test "a skipped file is no copy of one that isn't skipped" {
+  var levels = chain([[1], [1, 2], [2]])
+  levels[0].skipped = [2]
+  expect judge(levels) == [:kept, :kept, :redundant]
+}
+
+test "a skipped file needs a copy too, which may be skipped or not" {
+  var levels = chain([[1], [1], [1], [1]])
+  for number, content in [2, 1, 3, 3] { levels[number].skipped = [2, content] }
+  expect judge(levels) == [:kept, :redundant, :kept, :redundant]
+}
+
 test "a redundant level can't be removed whole while a kept one is inside it" {
   levels = chain([[1], [1], [1], [2], [2], [1]])
   expect find_removable(levels, judge(levels)) == [false, false, false, false, true, true]

@@ -1,4 +1,5 @@
 // Follows each file through the levels: its distinct versions, and where each of them is kept.
+// Skipped files have no part in any of this.
 import ./survey { PathId, Survey }
 import ./tree { ContentId, FolderId }
 import ./wording { shown }
@@ -18,7 +19,7 @@ pub fn homes_of(survey: Survey) -> Map<ContentId, Home> {
   var homes = Map<ContentId, Home>()
   for level, files in survey.files {
     for own in files {
-      :compared(content) = own.file else continue
+      content = own.work() else continue
       edit home = homes.get_or_insert(content, Home { place: Place { level, path: own.path } })
       if home.place.level != level { home.is_in_other_levels = true }
     }
@@ -36,7 +37,7 @@ pub fn unique_work(survey: Survey, homes: Map<ContentId, Home>) -> List<Work> {
   for level, files in survey.files {
     var found = List<(Text, Work)>()
     for own in files {
-      :compared(content) = own.file else continue
+      content = own.work() else continue
       home = homes[content]
 
       // All of level 0 has no copy higher up, so only what no backup has is worth a line.
@@ -63,7 +64,7 @@ pub fn work_beside_copies(survey: Survey) -> List<PathId> {
   is_beside = survey.paths.are_inside(backup_folders)
   var beside = Map<ContentId, PathId>(), elsewhere = Set<ContentId>()
   for own in survey.files[0] {
-    :compared(content) = own.file else continue
+    content = own.work() else continue
     if not is_beside[own.path] {
       elsewhere.add(content)
     } else if not beside.has(content) {
@@ -79,7 +80,7 @@ pub fn histories_of(survey: Survey, homes: Map<ContentId, Home>) -> List<History
   var holders = Map<PathId, Map<ContentId, List<Size>>>()
   for level, files in survey.files {
     for own in files {
-      :compared(content) = own.file else continue
+      content = own.work() else continue
       holders.get_or_insert(own.path, Map()).get_or_insert(content, []).push(level)
     }
   }
