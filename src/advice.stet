@@ -11,14 +11,19 @@ spec fn was_rescued(attempts: [Attempt], content: ContentId) -> Bool {
   any each in attempts { each.outcome is :rescued and each.work.content == content }
 }
 
-// Whether a file was compared, and has a copy in level 0 or among what was rescued.
-spec fn is_saved(survey: Survey, attempts: [Attempt], file: File) -> Bool {
-  file is :compared(content) and (survey.level_has(0, file) or was_rescued(attempts, content))
+// Whether a file was compared, and has a copy in level 0 or among what was rescued. Only a skipped
+// file may have a skipped one as that copy.
+spec fn is_saved(survey: Survey, attempts: [Attempt], file: File, is_skipped: Bool) -> Bool {
+  file is :compared(content)
+    and (survey.level_has_as(0, file, false)
+      or was_rescued(attempts, content)
+      or (is_skipped and survey.level_has_as(0, file, true)))
 }
 
 spec fn lacks_a_copy(survey: Survey, attempts: [Attempt], id: FolderId) -> Bool {
-  Int(id) < survey.tree.folders.size
-    and any file in survey.tree.folders[id].files.values() { not is_saved(survey, attempts, file) }
+  Int(id) < survey.tree.folders.size and any name, file in survey.tree.folders[id].files {
+    not is_saved(survey, attempts, file, survey.skips.takes(id, name))
+  }
 }
 
 spec fn has_unreadable(attempts: [Attempt], id: FolderId) -> Bool {
@@ -96,15 +101,19 @@ fn folders_with_unsaved_files(survey: Survey, attempts: [Attempt]) -> List<Folde
   claim every id: FolderId { result.has(id) == has_unsaved_file(survey, attempts, id) }
 
   saved = saved_contents(survey, attempts)
+  skipped = survey.project_contents(is_skipped: true)
   var found = Set<FolderId>()
   for id: FolderId, folder in survey.tree.folders {
     invariant every done: FolderId {
       found.has(done) == (Int(done) < Int(id) and lacks_a_copy(survey, attempts, done))
     }
 
-    if not folder.files.values().all(file => file is :compared(content) and saved.has(content)) {
-      found.add(id)
-    }
+    is_all_saved = folder.files.all((name, file) => {
+      file is :compared(content)
+        and (saved.has(content) or (skipped.has(content) and survey.skips.takes(id, name)))
+    })
+
+    if not is_all_saved { found.add(id) }
   }
 
   // Such a file may have new bytes by now, so a twin that was rescued is no copy of it.
@@ -121,10 +130,10 @@ fn folders_with_unsaved_files(survey: Survey, attempts: [Attempt]) -> List<Folde
 
 fn saved_contents(survey: Survey, attempts: [Attempt]) -> Set<ContentId> {
   claim every content: ContentId {
-    result.has(content) == is_saved(survey, attempts, :compared(content))
+    result.has(content) == is_saved(survey, attempts, :compared(content), false)
   }
 
-  var saved = survey.project_contents()
+  var saved = survey.project_contents(is_skipped: false)
   for each in attempts {
     if each.outcome is :rescued { saved.add(each.work.content) }
   }

@@ -80,6 +80,19 @@ pub spec fn Survey.level_has(self, number: Int, file: File) -> Bool {
   }
 }
 
+// Whether this folder itself has such a file that's skipped, or one that isn't.
+pub spec fn Survey.has_as(self, id: FolderId, file: File, is_skipped: Bool) -> Bool {
+  Int(id) < @tree.folders.size and any name, each in @tree.folders[id].files {
+    each == file and @skips.takes(id, name) == is_skipped
+  }
+}
+
+pub spec fn Survey.level_has_as(self, number: Int, file: File, is_skipped: Bool) -> Bool {
+  any id: FolderId {
+    owns(@tree, @nest.levels, number, id) and @has_as(id, file, is_skipped)
+  }
+}
+
 spec fn Survey.has_kept_copy_above(self, number: Int, file: File) -> Bool {
   file is :compared(_) and any higher in 0..min(number, @verdicts.size) {
     @verdicts[higher] is :kept and @level_has(higher, file)
@@ -173,19 +186,15 @@ pub fn Survey.is_complete(self) -> Bool {
   @files.all(level => level.all(own => own.is_skipped or own.file is :compared(_)))
 }
 
-// Returns what level 0 holds.
-pub fn Survey.project_contents(self) -> Set<ContentId> {
-  claim every content: ContentId { result.has(content) == @level_has(0, :compared(content)) } by {
-    lists_the_level(@tree, @nest.levels, 0, @tree.folders.size, :compared(content))
+// Returns what level 0 holds in its skipped files, or in the others.
+pub fn Survey.project_contents(self, is_skipped: Bool) -> Set<ContentId> {
+  claim every content: ContentId {
+    result.has(content) == @level_has_as(0, :compared(content), is_skipped)
   }
 
   var contents = Set<ContentId>()
-  for at, own in @files[0] {
-    invariant every content: ContentId {
-      contents.has(content) == @files[0][..at].map(each => each.file).has(:compared(content))
-    }
-
-    if own.file is :compared(content) { contents.add(content) }
+  for own in @files[0] {
+    if own.is_skipped == is_skipped and own.file is :compared(content) { contents.add(content) }
   }
 
   contents
