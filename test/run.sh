@@ -49,5 +49,13 @@ expect_text out 'level 1  keep  not all of it could be compared'
 expect_text out "level 1  pipe\\x1b: it's a pipe, a socket or a device"
 expect_exit 3 survey_to_full_disk  # A lost report matters more than the pipe.
 
+# A name matches byte for byte. A skipped pipe is still reported, but it's no failure.
+expect_exit 0 "$PROGRAM" ship --skip "$(printf 'pipe\033')"
+expect_text out "level 1  pipe\\x1b: it's a pipe, a socket or a device"
+expect_exit 1 "$PROGRAM" ship --skip "$(printf 'a\376\nb')"
+expect_text out '4 files have no version'
+expect_exit 1 "$PROGRAM" ship --skip "$(printf 'a\377\nb')" --skip up
+expect_text out '2 files have no version'
+
 expect_exit 2 "$PROGRAM" missing
 expect_text err 'no such file or folder'
