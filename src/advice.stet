@@ -2,7 +2,7 @@
 import ./doubt { is_doubtful }
 import ./nesting { owns }
 import ./rescue { Attempt }
-import ./survey { Survey }
+import ./survey { Survey, is_skipped_or_not }
 import ./tree { ContentId, File, FolderId }
 
 pub type Advice = keep | check_first | safe
@@ -50,6 +50,14 @@ spec fn stays(survey: Survey, advice: [Advice], file: File) -> Bool {
   }
 }
 
+spec fn stays_unskipped(survey: Survey, advice: [Advice], file: File) -> Bool {
+  any id: FolderId {
+    owns(survey.tree, survey.nest.levels, 0, id)
+      and survey.has_as(id, file, false)
+      and not goes(survey, advice, id)
+  }
+}
+
 // Returns the advice on each level's folder, with all that's inside it.
 pub fn advise(survey: Survey, attempts: [Attempt]) -> List<Advice> {
   claim result.size == survey.nest.levels.size
@@ -75,6 +83,16 @@ pub fn advise(survey: Survey, attempts: [Attempt]) -> List<Advice> {
     }
   }
 
+  // What isn't skipped is still somewhere even if all the skipped files are cleared out too.
+  claim every id: FolderId {
+    every file: File {
+      if survey.has_as(id, file, false) and goes(survey, result, id) {
+        file is :compared(content)
+          and (was_rescued(attempts, content) or stays_unskipped(survey, result, file))
+      }
+    }
+  }
+
   needed = survey.tree.folders_around(folders_with_unsaved_files(survey, attempts))
   var advice = List<Advice>()
   for number, level in survey.nest.levels {
@@ -92,6 +110,11 @@ pub fn advise(survey: Survey, attempts: [Attempt]) -> List<Advice> {
   // No folder of level 0 is inside another level.
   prove every id: FolderId {
     if owns(survey.tree, survey.nest.levels, 0, id) { not goes(survey, advice, id) }
+  }
+
+  proof is_skipped_or_not(survey)
+  prove every file: File {
+    if survey.level_has(0, file) { stays(survey, advice, file) }
   }
 
   advice

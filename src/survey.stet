@@ -14,8 +14,23 @@ data Step { parent: PathId?, name: Text }
 
 // Each path is stored as its last name and its parent, since whole paths can be very long.
 pub type Paths { steps: List<Step> = [], ids: Map<Step, PathId> = Map() }
+  claim every step, id in @ids { Int(id) < @steps.size and @steps[id].name == step.name }
 
-fn Paths.id_of(edit self, parent: PathId?, name: Str) -> PathId {
+// Whether this is the path's last name.
+pub spec fn Paths.ends_with(self, id: PathId, name: Text) -> Bool {
+  Int(id) < @steps.size and @steps[id].name == name
+}
+
+pub fn Paths.last_name(self, id: PathId) -> Text { @steps[id].name }
+
+fn Paths.id_of(edit self, parent: PathId?, name: Text) -> PathId {
+  claim @ends_with(result, name)
+  claim every id: PathId {
+    every last: Text {
+      if (old self).ends_with(id, last) { @ends_with(id, last) }
+    }
+  }
+
   step = Step { parent, name }
   if @ids.get(step) is some(id) { return id }
   @steps.push(step)
@@ -67,8 +82,8 @@ pub type Survey {
   pub readonly is_doubtful: List<Bool>,
 }
   claim is_nest_of(@tree, @nest.levels)
-  claim @files.size > 0
-    and @files[0].map(own => own.file) == files_of(@tree, @nest.levels, 0, @tree.folders.size)
+  claim @skips.is_of(@tree, @nest.levels)
+  claim are_listed(@tree, @nest.levels, @skips, @paths, @files, @tree.folders.size)
   claim every number, doubted in @is_doubtful {
     doubted == doubt.is_doubtful(@tree, @nest.levels, number)
   }
@@ -99,12 +114,27 @@ spec fn Survey.has_kept_copy_above(self, number: Int, file: File) -> Bool {
   }
 }
 
-// Whether a level has something that wasn't compared, or that's nowhere higher up.
+spec fn Survey.has_kept_unskipped_copy_above(self, number: Int, file: File) -> Bool {
+  any higher in 0..min(number, @verdicts.size) {
+    @verdicts[higher] is :kept and @level_has_as(higher, file, false)
+  }
+}
+
+// Whether no level higher up has such a file, unless it's skipped there.
+pub spec fn Survey.is_new_at(self, number: Int, file: File) -> Bool {
+  every higher in 0..number { not @level_has_as(higher, file, false) }
+}
+
+// Whether a level has something that wasn't compared, or that's nowhere higher up. For a file that
+// isn't skipped, a skipped copy doesn't count.
 spec fn Survey.is_needed(self, number: Int) -> Bool {
-  any file: File {
+  (any file: File {
     @level_has(number, file)
       and (file is :unchecked(_) or every higher in 0..number { not @level_has(higher, file) })
-  }
+  })
+    or any file: File {
+      @level_has_as(number, file, false) and @is_new_at(number, file)
+    }
 }
 
 // Whether a folder's files go if someone removes all that the survey allows: the redundant levels'
@@ -120,6 +150,10 @@ spec fn Survey.leaves(self, file: File) -> Bool {
   any id: FolderId { @tree.has(id, file) and not @gives_up(id) }
 }
 
+spec fn Survey.leaves_unskipped(self, file: File) -> Bool {
+  any id: FolderId { @has_as(id, file, false) and not @gives_up(id) }
+}
+
 // Whether each file that may go was compared, and has a copy that stays.
 spec fn Survey.loses_nothing(self) -> Bool {
   every id: FolderId {
@@ -129,8 +163,19 @@ spec fn Survey.loses_nothing(self) -> Bool {
   }
 }
 
+// Whether each file that may go, and isn't skipped, has a copy that stays even if all the skipped
+// files are cleared out too.
+spec fn Survey.relies_on_nothing_skipped(self) -> Bool {
+  every id: FolderId {
+    every file: File {
+      if @has_as(id, file, false) and @gives_up(id) { @leaves_unskipped(file) }
+    }
+  }
+}
+
 pub fn Survey.of(take tree: Tree, skipped_names: Set<Text> = Set()) -> Survey {
   claim identical(result.tree, tree) and is_nest_of(tree, result.nest.levels)
+  claim identical(result.skips.names, skipped_names)
   claim result.files.size == result.nest.levels.size
     and result.verdicts.size == result.nest.levels.size
     and result.is_removable.size == result.nest.levels.size
@@ -166,6 +211,7 @@ pub fn Survey.of(take tree: Tree, skipped_names: Set<Text> = Set()) -> Survey {
   }
 
   claim result.loses_nothing()
+  claim result.relies_on_nothing_skipped()
 
   nest = nesting.find_levels(tree)
   skips = Skips.find(tree, nest.levels, skipped_names)
@@ -177,7 +223,26 @@ pub fn Survey.of(take tree: Tree, skipped_names: Set<Text> = Set()) -> Survey {
   is_doubtful = doubt.find_doubtful(tree, nest.levels)
   survey = Survey { tree, nest, skips, paths, files, verdicts: judged, is_removable, is_doubtful }
   proof holdings_match_the_tree(survey, holdings)
+  prove every number, verdict in survey.verdicts {
+    if verdict is :kept and number > 0 { survey.is_needed(number) }
+  } by {
+    reasons_to_keep(survey, holdings, number)
+  }
+
+  prove every number, verdict in survey.verdicts {
+    every file: File {
+      if verdict is :redundant {
+        (not survey.level_has(number, file) or survey.has_kept_copy_above(number, file))
+          and (not survey.level_has_as(number, file, false)
+            or survey.has_kept_unskipped_copy_above(number, file))
+      }
+    }
+  } by {
+    copies_are_kept(survey, holdings, number, file)
+  }
+
   proof nothing_is_lost(survey)
+  proof nothing_skipped_is_relied_on(survey)
   survey
 }
 
@@ -190,10 +255,18 @@ pub fn Survey.is_complete(self) -> Bool {
 pub fn Survey.project_contents(self, is_skipped: Bool) -> Set<ContentId> {
   claim every content: ContentId {
     result.has(content) == @level_has_as(0, :compared(content), is_skipped)
+  } by {
+    lists_as(self, 0, :compared(content), is_skipped)
   }
 
   var contents = Set<ContentId>()
-  for own in @files[0] {
+  for at, own in @files[0] {
+    invariant every content: ContentId {
+      contents.has(content) == any each in @files[0][..at] {
+        each.file == :compared(content) and each.is_skipped == is_skipped
+      }
+    }
+
     if own.is_skipped == is_skipped and own.file is :compared(content) { contents.add(content) }
   }
 
@@ -221,6 +294,43 @@ spec fn files_of(tree: Tree, levels: [Level], number: Int, count: Int) -> [File]
   if owns(tree, levels, number, id) { earlier + tree.folders[id].files.values() } else { earlier }
 }
 
+// Whether `own` stands for the file with this name in its folder.
+spec fn stands_for(tree: Tree, skips: Skips, paths: Paths, own: OwnFile, name: Text) -> Bool {
+  paths.ends_with(own.path, name)
+    and Int(own.folder) < tree.folders.size
+    and tree.folders[own.folder].files.get(name) == own.file
+    and own.is_skipped == skips.takes(own.folder, name)
+}
+
+// Whether the levels list nothing but their own files, and all those of the first `count` folders.
+spec fn are_listed(
+  tree: Tree,
+  levels: [Level],
+  skips: Skips,
+  paths: Paths,
+  files: [List<OwnFile>],
+  count: Int,
+) -> Bool {
+  files.size == levels.size
+    and (every number, owned in files {
+      every own in owned {
+        owns(tree, levels, number, own.folder)
+          and any name: Text { stands_for(tree, skips, paths, own, name) }
+      }
+    })
+    and every number, owned in files {
+      every id: FolderId, folder in tree.folders {
+        if Int(id) < count and owns(tree, levels, number, id) {
+          every name, _ in folder.files {
+            any own in owned {
+              own.folder == id and stands_for(tree, skips, paths, own, name)
+            }
+          }
+        }
+      }
+    }
+}
+
 // Gives every file in the tree to the nearest level above it.
 fn share_out_files(
   tree: Tree,
@@ -230,6 +340,7 @@ fn share_out_files(
 ) -> List<List<OwnFile>> {
   proved require is_nest_of(tree, levels)
 
+  claim are_listed(tree, levels, skips, paths, result, tree.folders.size)
   claim result.size == levels.size
   claim every id: FolderId, _ in tree.folders { has_one_level(tree, levels, id) }
 
@@ -258,6 +369,8 @@ fn share_out_files(
       owned.map(own => own.file) == files_of(tree, levels, number, Int(id))
     }
 
+    invariant are_listed(tree, levels, skips, paths, files, Int(id))
+
     position = if numbers.get(id) is some(level) {
       Position { level, path: none }
     } else {
@@ -282,6 +395,13 @@ fn share_out_files(
           == files_of(tree, levels, number, Int(id) + 1)
       }
 
+      invariant are_listed(tree, levels, skips, paths, files, Int(id))
+      invariant every done, _ in folder.files {
+        _rest.has(done) or any own in files[position.level] {
+          own.folder == id and stands_for(tree, skips, paths, own, done)
+        }
+      }
+
       files[position.level].push(OwnFile {
         folder: id,
         path: paths.id_of(position.path, name),
@@ -298,10 +418,23 @@ fn share_out_files(
 spec fn sums_up(holdings: Holdings, files: [OwnFile]) -> Bool {
   holdings.has_unchecked == (any own in files { own.file is :unchecked(_) })
     and (every own in files {
-      if own.file is :compared(content) { holdings.contents.has(Int(content)) }
+      if own.file is :compared(content) {
+        if own.is_skipped {
+          holdings.skipped.has(Int(content))
+        } else {
+          holdings.contents.has(Int(content))
+        }
+      }
     })
-    and every id in holdings.contents {
-      any own in files { own.file is :compared(content) and Int(content) == id }
+    and (every id in holdings.contents {
+      any own in files {
+        not own.is_skipped and own.file is :compared(content) and Int(content) == id
+      }
+    })
+    and every id in holdings.skipped {
+      any own in files {
+        own.is_skipped and own.file is :compared(content) and Int(content) == id
+      }
     }
 }
 

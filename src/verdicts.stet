@@ -37,22 +37,24 @@ spec fn is_kept_skipped_above(
   }
 }
 
+// Whether a level was read in full, and each of its files has a copy in a kept level above. Only a
+// skipped file may have a skipped one as that copy.
+pub spec fn is_covered(levels: [Holdings], verdicts: [Verdict], number: Int) -> Bool {
+  level = levels.get(number) else return false
+  not level.has_unchecked
+    and (every content in level.contents { is_kept_above(levels, verdicts, number, content) })
+    and every content in level.skipped {
+      is_kept_above(levels, verdicts, number, content)
+        or is_kept_skipped_above(levels, verdicts, number, content)
+    }
+}
+
 // `levels` begins with the project itself, and goes from higher to lower.
 pub fn judge(levels: [Holdings]) -> List<Verdict> {
   claim result.size == levels.size
 
-  // A redundant level was read in full, and each of its files has a copy in a kept level above.
-  // Only a skipped file may have a skipped one as that copy.
-  claim every number, level in levels {
-    if result[number] is :redundant {
-      number > 0
-        and not level.has_unchecked
-        and (every content in level.contents { is_kept_above(levels, result, number, content) })
-        and every content in level.skipped {
-          is_kept_above(levels, result, number, content)
-            or is_kept_skipped_above(levels, result, number, content)
-        }
-    }
+  claim every number, verdict in result {
+    if verdict is :redundant { number > 0 and is_covered(levels, result, number) }
   }
 
   // No level is kept without a reason.

@@ -1,35 +1,30 @@
 // Lemmas that carry what's proved about Holdings over to the tree's folders and files.
 part of survey
 
+// Whether the judge hears just what each level has.
+spec fn are_holdings_of(survey: Survey, holdings: [Holdings]) -> Bool {
+  every number, held in holdings {
+    (every file: File {
+      if file is :compared(content) {
+        held.contents.has(Int(content)) == survey.level_has_as(number, file, false)
+          and held.skipped.has(Int(content)) == survey.level_has_as(number, file, true)
+      }
+    })
+      and held.has_unchecked
+        == any file: File { file is :unchecked(_) and survey.level_has(number, file) }
+  }
+}
+
 proof fn holdings_match_the_tree(survey: Survey, holdings: [Holdings]) {
   spec tree = survey.tree
   spec levels = survey.nest.levels
 
-  require is_nest_of(tree, levels), survey.files.size == levels.size, holdings.size == levels.size
+  require holdings.size == levels.size
   require every number, owned in survey.files {
-    owned.map(own => own.file) == files_of(tree, levels, number, tree.folders.size)
-      and sums_up(holdings[number], owned)
-      and holdings[number].outer == levels[number].outer
+    sums_up(holdings[number], owned) and holdings[number].outer == levels[number].outer
   }
 
-  claim every number, held in holdings {
-    every file: File {
-      if file is :compared(content) {
-        held.contents.has(Int(content)) == survey.level_has(number, file)
-      }
-    }
-  }
-
-  claim every number, held in holdings {
-    held.has_unchecked
-      == any file: File { file is :unchecked(_) and survey.level_has(number, file) }
-  }
-
-  claim every number, held in holdings {
-    (not held.has_unchecked or survey.is_needed(number)) and every id in held.contents {
-      verdicts.is_held_above(holdings, number, id) or survey.is_needed(number)
-    }
-  }
+  claim are_holdings_of(survey, holdings)
 
   claim every outer in 0..levels.size {
     every inner in 0..levels.size {
@@ -41,26 +36,97 @@ proof fn holdings_match_the_tree(survey: Survey, holdings: [Holdings]) {
     outers_lead_to(tree, levels, holdings, inner, outer)
   }
 
-  prove every number in 0..levels.size {
+  prove every number, held in holdings {
     every file: File {
-      survey.files[number].map(own => own.file).has(file) == survey.level_has(number, file)
-    }
-  } by {
-    lists_the_level(tree, levels, number, tree.folders.size, file)
-  }
-
-  prove every number, owned in survey.files {
-    every own in owned { survey.level_has(number, own.file) }
-  }
-
-  prove every number, owned in survey.files {
-    every own in owned {
-      if own.file is :compared(content)
-          and not verdicts.is_held_above(holdings, number, Int(content)) {
-        every higher in 0..number { not survey.level_has(higher, own.file) }
+      if file is :compared(content) {
+        held.contents.has(Int(content)) == survey.level_has_as(number, file, false)
+          and held.skipped.has(Int(content)) == survey.level_has_as(number, file, true)
       }
     }
+  } by {
+    holdings_match_the_level(survey, held, number, file)
   }
+
+  prove every number, held in holdings {
+    held.has_unchecked
+      == any file: File { file is :unchecked(_) and survey.level_has(number, file) }
+  } by {
+    problems_match_the_level(survey, held, number)
+  }
+}
+
+proof fn holdings_match_the_level(survey: Survey, held: Holdings, number: Int, file: File) {
+  require 0 <= number < survey.files.size, sums_up(held, survey.files[number])
+
+  claim if file is :compared(content) {
+    held.contents.has(Int(content)) == survey.level_has_as(number, file, false)
+      and held.skipped.has(Int(content)) == survey.level_has_as(number, file, true)
+  }
+
+  lists_as(survey, number, file, false)
+  lists_as(survey, number, file, true)
+}
+
+proof fn problems_match_the_level(survey: Survey, held: Holdings, number: Int) {
+  require 0 <= number < survey.files.size, sums_up(held, survey.files[number])
+
+  claim held.has_unchecked
+    == any file: File { file is :unchecked(_) and survey.level_has(number, file) }
+
+  prove every own in survey.files[number] { survey.level_has(number, own.file) }
+  prove every file: File {
+    if survey.level_has(number, file) {
+      any own in survey.files[number] { own.file == file }
+    }
+  } by {
+    is_skipped_or_not(survey)
+    lists_as(survey, number, file, false)
+    lists_as(survey, number, file, true)
+  }
+}
+
+proof fn reasons_to_keep(survey: Survey, holdings: [Holdings], number: Int) {
+  require 0 <= number < holdings.size, holdings.size == survey.files.size
+  require are_holdings_of(survey, holdings), sums_up(holdings[number], survey.files[number])
+
+  claim not holdings[number].has_unchecked or survey.is_needed(number)
+  claim every id in holdings[number].contents {
+    verdicts.is_held_above(holdings, number, id) or survey.is_needed(number)
+  }
+
+  claim every id in holdings[number].skipped {
+    verdicts.is_held_above(holdings, number, id)
+      or verdicts.is_skipped_above(holdings, number, id)
+      or survey.is_needed(number)
+  }
+
+  is_skipped_or_not(survey)
+  prove every own in survey.files[number] {
+    if own.file is :compared(content)
+        and not verdicts.is_held_above(holdings, number, Int(content)) {
+      survey.is_new_at(number, own.file)
+    }
+  }
+
+  prove every own in survey.files[number] {
+    if own.file is :compared(content)
+        and not verdicts.is_held_above(holdings, number, Int(content))
+        and not verdicts.is_skipped_above(holdings, number, Int(content)) {
+      every higher in 0..number { not survey.level_has(higher, own.file) }
+    }
+  }
+}
+
+proof fn copies_are_kept(survey: Survey, holdings: [Holdings], number: Int, file: File) {
+  require 0 <= number < holdings.size, are_holdings_of(survey, holdings)
+  require verdicts.is_covered(holdings, survey.verdicts, number)
+
+  claim if survey.level_has(number, file) { survey.has_kept_copy_above(number, file) }
+  claim if survey.level_has_as(number, file, false) {
+    survey.has_kept_unskipped_copy_above(number, file)
+  }
+
+  is_skipped_or_not(survey)
 }
 
 proof fn nothing_is_lost(survey: Survey) {
@@ -105,16 +171,78 @@ proof fn nothing_is_lost(survey: Survey) {
   }
 }
 
-proof fn lists_the_level(tree: Tree, levels: [Level], number: Int, count: Int, file: File) {
-  require 0 <= count <= tree.folders.size
+proof fn nothing_skipped_is_relied_on(survey: Survey) {
+  spec levels = survey.nest.levels
 
-  claim files_of(tree, levels, number, count).has(file) == any id: FolderId {
-    Int(id) < count and owns(tree, levels, number, id) and tree.has(id, file)
+  require survey.verdicts.size == levels.size, survey.is_removable.size == levels.size
+  require every outer, around in levels {
+    every inner, level in levels {
+      if survey.is_removable[outer] and survey.tree.is_within(level.root, around.root) {
+        survey.verdicts[inner] is :redundant
+      }
+    }
   }
 
-  decreases count
+  require every id: FolderId, _ in survey.tree.folders { has_one_level(survey.tree, levels, id) }
 
-  if count > 0 { lists_the_level(tree, levels, number, count - 1, file) }
+  require every number, verdict in survey.verdicts {
+    every file: File {
+      if verdict is :redundant and survey.level_has_as(number, file, false) {
+        survey.has_kept_unskipped_copy_above(number, file)
+      }
+    }
+  }
+
+  claim survey.relies_on_nothing_skipped()
+
+  prove every number, verdict in survey.verdicts {
+    every id: FolderId {
+      if owns(survey.tree, levels, number, id) and Int(id) < survey.tree.folders.size {
+        survey.gives_up(id) == (verdict is :redundant)
+      }
+    }
+  }
+
+  prove every number in 0..levels.size {
+    every id: FolderId {
+      every file: File {
+        if owns(survey.tree, levels, number, id) and survey.has_as(id, file, false) {
+          survey.level_has_as(number, file, false)
+        }
+      }
+    }
+  }
+
+  prove every number, verdict in survey.verdicts {
+    every file: File {
+      if verdict is :kept and survey.level_has_as(number, file, false) {
+        survey.leaves_unskipped(file)
+      }
+    }
+  }
+}
+
+pub proof fn is_skipped_or_not(survey: Survey) {
+  claim every id: FolderId {
+    every file: File {
+      survey.tree.has(id, file) == (survey.has_as(id, file, false) or survey.has_as(id, file, true))
+    }
+  }
+
+  claim every number: Int {
+    every file: File {
+      survey.level_has(number, file)
+        == (survey.level_has_as(number, file, false) or survey.level_has_as(number, file, true))
+    }
+  }
+}
+
+// A level's list has a file, skipped or not, just if one of its folders has.
+pub proof fn lists_as(survey: Survey, number: Int, file: File, is_skipped: Bool) {
+  require 0 <= number < survey.files.size
+
+  claim survey.level_has_as(number, file, is_skipped)
+    == any own in survey.files[number] { own.file == file and own.is_skipped == is_skipped }
 }
 
 // If one level's folder is inside another's, the judge can tell that by following `outer`.
