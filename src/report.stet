@@ -150,6 +150,8 @@ fn work_beside_copies(survey: Survey) -> Text {
 }
 
 fn unique_work(survey: Survey, homes: Map<ContentId, Home>) -> List<List<Text>> {
+  proved require versions.are_homes_of(survey, homes)
+
   versions.unique_work(survey, homes).map(work => {
     is_elsewhere = homes[work.content].is_in_other_levels
     extent: Str = if is_elsewhere { "also lower down" } else { "only here" }

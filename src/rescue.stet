@@ -4,8 +4,8 @@ import ./disk
 import ./handles { Handles }
 import ./out { Out, Unwritable }
 import ./survey { Survey }
-import ./tree { Stamp, Tree }
-import ./versions { Work }
+import ./tree { FolderId, Stamp, Tree }
+import ./versions { Work, is_work }
 
 const piece_bytes = 1 << 18
 
@@ -19,6 +19,21 @@ pub data Attempt { work: Work, outcome: Outcome }
 
 // The attempts are in the survey's order. Its tree has to have been read for a rescue.
 pub fn rescue(survey: Survey, edit handles: Handles, out: Out) -> List<Attempt> {
+  // No skipped file is copied.
+  claim never uses files except [attempt, Out.end]
+  claim before attempt(work, _, _, _, _) { not survey.skips.takes(work.folder, work.name) }
+
+  // Whatever is skipped, all other work is accounted for.
+  claim every level in 0..survey.files.size {
+    every id: FolderId {
+      every name: Text {
+        if is_work(survey, level, id, name) {
+          any each in result { each.work.is_at(level, id, name) }
+        }
+      }
+    }
+  }
+
   var work = versions.unique_work(survey, versions.homes_of(survey))
   work.retain(each => each.level > 0)
 
@@ -38,9 +53,13 @@ pub fn rescue(survey: Survey, edit handles: Handles, out: Out) -> List<Attempt> 
 fn attempt(work: Work, tree: Tree, edit handles: Handles, out: Out, edit buffer: [u8]) -> Outcome {
   claim if result is :rescued { Out.save returned _ }
 
-  path = path_in_out(work)
+  // It reads no name but the work's.
+  claim before disk.open_file(_, opened) { opened == work.name }
+  claim before disk.link_target(_, opened) { opened == work.name }
+
+  (path, name) = (path_in_out(work), work.name)
   var folders = path.split('/').list()
-  name = folders.pop() else panic("a path ends with a name")
+  _ = folders.pop()  // That's the name.
 
   handles.in_folder(tree, work.folder, from => {
     {

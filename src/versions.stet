@@ -1,6 +1,7 @@
 // Follows each file through the levels: its distinct versions, and where each of them is kept.
 // Skipped files have no part in any of this.
-import ./survey { PathId, Survey }
+import ./nesting { owns }
+import ./survey { OwnFile, PathId, Survey }
 import ./tree { ContentId, FolderId }
 import ./wording { shown }
 
@@ -15,10 +16,39 @@ pub data Version { content: ContentId, levels: List<Size>, kept: Place }
 // The versions are in the order of the highest level that has each.
 pub data History { path: PathId, versions: List<Version> }
 
+// Whether each content's home is in a level that has it, in a file that isn't skipped.
+spec fn are_held(survey: Survey, homes: Map<ContentId, Home>) -> Bool {
+  every content, home in homes {
+    survey.level_has_as(home.place.level, :compared(content), false)
+  }
+}
+
+// Whether none of these files is higher up than its content's home.
+spec fn have_homes(files: [OwnFile], level: Int, homes: Map<ContentId, Home>) -> Bool {
+  every own in files {
+    if own.work() is some(content) {
+      homes.get(content) is some(home) and home.place.level <= level
+    }
+  }
+}
+
+pub spec fn are_homes_of(survey: Survey, homes: Map<ContentId, Home>) -> Bool {
+  are_held(survey, homes) and every level, files in survey.files { have_homes(files, level, homes) }
+}
+
 pub fn homes_of(survey: Survey) -> Map<ContentId, Home> {
+  claim are_homes_of(survey, result)
+
   var homes = Map<ContentId, Home>()
   for level, files in survey.files {
-    for own in files {
+    invariant are_held(survey, homes) and every _, home in homes { home.place.level < level }
+    invariant every done in 0..level { have_homes(survey.files[done], done, homes) }
+
+    for at, own in files {
+      invariant are_held(survey, homes) and every _, home in homes { home.place.level <= level }
+      invariant every done in 0..level { have_homes(survey.files[done], done, homes) }
+      invariant have_homes(files[..at], level, homes)
+
       content = own.work() else continue
       edit home = homes.get_or_insert(content, Home { place: Place { level, path: own.path } })
       if home.place.level != level { home.is_in_other_levels = true }
@@ -28,29 +58,93 @@ pub fn homes_of(survey: Survey) -> Map<ContentId, Home> {
   homes
 }
 
-// A file with no copy higher up. It's in `folder`, at `path` from the top of its level.
-pub data Work { level: Size, path: Text, folder: FolderId, content: ContentId }
+// A file with no copy higher up. It's `name` in `folder`, at `path` from the top of its level.
+pub data Work { level: Size, path: Text, folder: FolderId, name: Text, content: ContentId }
+
+// Whether a backup has this file, it isn't skipped, and any copies higher up are.
+pub spec fn is_work(survey: Survey, level: Int, id: FolderId, name: Text) -> Bool {
+  level > 0
+    and Int(id) < survey.tree.folders.size
+    and owns(survey.tree, survey.nest.levels, level, id)
+    and survey.tree.folders[id].files.get(name) is some(:compared(content))
+    and not survey.skips.takes(id, name)
+    and survey.is_new_at(level, :compared(content))
+}
+
+pub spec fn Work.is_at(self, level: Int, id: FolderId, name: Text) -> Bool {
+  @level == level and @folder == id and @name == name
+}
 
 // Returns it by level, and then in the order of the paths as they're printed.
 pub fn unique_work(survey: Survey, homes: Map<ContentId, Home>) -> List<Work> {
-  var work = List<Work>()
-  for level, files in survey.files {
-    var found = List<(Text, Work)>()
-    for own in files {
-      content = own.work() else continue
-      home = homes[content]
+  proved require are_homes_of(survey, homes)
 
-      // All of level 0 has no copy higher up, so only what no backup has is worth a line.
-      if home.place.level != level or (level == 0 and home.is_in_other_levels) { continue }
-      path = survey.paths.text(own.path)
-      found.push((shown(path), Work { level, path, folder: own.folder, content }))
+  claim every each in result { not survey.skips.takes(each.folder, each.name) }
+
+  // Whatever is skipped, no other work is left out.
+  claim every level in 0..survey.files.size {
+    every id: FolderId {
+      every name: Text {
+        if is_work(survey, level, id, name) {
+          any each in result { each.is_at(level, id, name) }
+        }
+      }
+    }
+  }
+
+  var work = List<Work>()
+  for level in 0..survey.files.size {
+    invariant every each in work { not survey.skips.takes(each.folder, each.name) }
+    invariant every done in 0..level {
+      every id: FolderId {
+        every name: Text {
+          if is_work(survey, done, id, name) {
+            any each in work { each.is_at(done, id, name) }
+          }
+        }
+      }
     }
 
-    found.sort_by(((printed, _)) => printed[..])
-    for (_, each) in take found { work.push(each) }
+    work.append(work_in(survey, homes, level))
   }
 
   work
+}
+
+fn work_in(survey: Survey, homes: Map<ContentId, Home>, level: Size) -> List<Work> {
+  proved require are_homes_of(survey, homes), level < survey.files.size
+
+  claim every each in result { not survey.skips.takes(each.folder, each.name) }
+  claim every id: FolderId {
+    every name: Text {
+      if is_work(survey, level, id, name) {
+        any each in result { each.is_at(level, id, name) }
+      }
+    }
+  }
+
+  var found = List<(Text, Work)>()
+  for at, own in survey.files[level] {
+    invariant every each in found { not survey.skips.takes(each.1.folder, each.1.name) }
+    invariant every done in survey.files[level][..at] {
+      every name: Text {
+        if survey.paths.ends_with(done.path, name) and is_work(survey, level, done.folder, name) {
+          any each in found { each.1.is_at(level, done.folder, name) }
+        }
+      }
+    }
+
+    content = own.work() else continue
+    home = homes[content]
+
+    // All of level 0 has no copy higher up, so only what no backup has is worth a line.
+    if home.place.level != level or (level == 0 and home.is_in_other_levels) { continue }
+    (path, name) = (survey.paths.text(own.path), survey.paths.last_name(own.path))
+    found.push((shown(path), Work { level, path, folder: own.folder, name, content }))
+  }
+
+  found.sort_by(((printed, _)) => printed[..])
+  found.map(((_, work)) => work)
 }
 
 // A folder such as backup/ is part of level 0, and so is a backup in it that wasn't taken for a
