@@ -255,8 +255,6 @@ pub fn Survey.is_complete(self) -> Bool {
 pub fn Survey.project_contents(self, is_skipped: Bool) -> Set<ContentId> {
   claim every content: ContentId {
     result.has(content) == @level_has_as(0, :compared(content), is_skipped)
-  } by {
-    lists_as(self, 0, :compared(content), is_skipped)
   }
 
   var contents = Set<ContentId>()

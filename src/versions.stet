@@ -41,9 +41,6 @@ pub fn homes_of(survey: Survey) -> Map<ContentId, Home> {
 
   var homes = Map<ContentId, Home>()
   for level, files in survey.files {
-    invariant are_held(survey, homes) and every _, home in homes { home.place.level < level }
-    invariant every done in 0..level { have_homes(survey.files[done], done, homes) }
-
     for at, own in files {
       invariant are_held(survey, homes) and every _, home in homes { home.place.level <= level }
       invariant every done in 0..level { have_homes(survey.files[done], done, homes) }
@@ -93,20 +90,7 @@ pub fn unique_work(survey: Survey, homes: Map<ContentId, Home>) -> List<Work> {
   }
 
   var work = List<Work>()
-  for level in 0..survey.files.size {
-    invariant every each in work { not survey.skips.takes(each.folder, each.name) }
-    invariant every done in 0..level {
-      every id: FolderId {
-        every name: Text {
-          if is_work(survey, done, id, name) {
-            any each in work { each.is_at(done, id, name) }
-          }
-        }
-      }
-    }
-
-    work.append(work_in(survey, homes, level))
-  }
+  for level in 0..survey.files.size { work.append(work_in(survey, homes, level)) }
 
   work
 }

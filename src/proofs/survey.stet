@@ -64,7 +64,6 @@ proof fn holdings_match_the_level(survey: Survey, held: Holdings, number: Int, f
   }
 
   lists_as(survey, number, file, false)
-  lists_as(survey, number, file, true)
 }
 
 proof fn problems_match_the_level(survey: Survey, held: Holdings, number: Int) {
@@ -74,15 +73,6 @@ proof fn problems_match_the_level(survey: Survey, held: Holdings, number: Int) {
     == any file: File { file is :unchecked(_) and survey.level_has(number, file) }
 
   prove every own in survey.files[number] { survey.level_has(number, own.file) }
-  prove every file: File {
-    if survey.level_has(number, file) {
-      any own in survey.files[number] { own.file == file }
-    }
-  } by {
-    is_skipped_or_not(survey)
-    lists_as(survey, number, file, false)
-    lists_as(survey, number, file, true)
-  }
 }
 
 proof fn reasons_to_keep(survey: Survey, holdings: [Holdings], number: Int) {
@@ -195,14 +185,6 @@ proof fn nothing_skipped_is_relied_on(survey: Survey) {
 
   claim survey.relies_on_nothing_skipped()
 
-  prove every number, verdict in survey.verdicts {
-    every id: FolderId {
-      if owns(survey.tree, levels, number, id) and Int(id) < survey.tree.folders.size {
-        survey.gives_up(id) == (verdict is :redundant)
-      }
-    }
-  }
-
   prove every number in 0..levels.size {
     every id: FolderId {
       every file: File {
@@ -238,7 +220,7 @@ pub proof fn is_skipped_or_not(survey: Survey) {
 }
 
 // A level's list has a file, skipped or not, just if one of its folders has.
-pub proof fn lists_as(survey: Survey, number: Int, file: File, is_skipped: Bool) {
+proof fn lists_as(survey: Survey, number: Int, file: File, is_skipped: Bool) {
   require 0 <= number < survey.files.size
 
   claim survey.level_has_as(number, file, is_skipped)
