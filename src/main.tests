@@ -3,7 +3,8 @@ import sim
 import server/scenarios {
   CommandResult, main_host, read_file, run_command, start_command, write_file,
 }
-import ./samples { nested, put_ship }
+import ./nesting
+import ./samples { nested, put_ship, tree_of }
 
 fn with_ship(words: Str, scene: fn()) {
   scenarios.run(main, autostart: false, () => {
@@ -858,6 +859,16 @@ type Stock = [Material?; 4]
 data Stocked { inside: u8, route: Route, stock: Stock }
 type Stocks = List<Stocked> where 1 <= it.size <= 5
 
+// Each level has enough of the same files to be recognized.
+fn texts_of(stock: Stock) -> Map<Text, Text> {
+  var texts = Map.of(["a", "b", "c", "d", "e", "f"], name => ("{name}", "{name}"))
+  for spot in Spot.all {
+    if stock[Int(spot)] is some(material) { texts[spot.path] = material.name }
+  }
+
+  texts
+}
+
 data ModelFile { level: Int, path: Text, text: Text, is_skipped: Bool }
 
 fn ModelFile.is_copy_of(self, file: ModelFile) -> Bool {
@@ -874,15 +885,21 @@ test "with any names skipped, a survey and a rescue match a plain model" (
     stocks["{stocks.keys()[copied.inside % stocks.size]}{copied.route}/"] = copied.stock
   }
 
-  // The levels are numbered by generation. Each has enough of the same files to be recognized.
-  tops = stocks.keys().sorted_by(at => (at.count("/"), at[..]))
+  words = stocks
+    .map((at, stock) => texts_of(stock).map((path, text) => "{at}{path}={text}").join(" "))
+    .join(" ")
+
+  // The levels have the numbers that they'd have with nothing skipped.
+  var tops = List<Text>()
+  for level in nesting.find_levels(tree_of(words)).levels {
+    tops.push(if level.outer is some(outer) { "{tops[outer]}{level.route}/" } else { "" })
+  }
+
+  expect tops.sorted() == stocks.keys().sorted()
+
   var files = List<ModelFile>()
   for level, at in tops {
-    var texts = Map.of(["a", "b", "c", "d", "e", "f"], name => ("{name}", "{name}"))
-    for spot in Spot.all {
-      if stocks[at][Int(spot)] is some(material) { texts[spot.path] = material.name }
-    }
-
+    texts = texts_of(stocks[at])
     for path in texts.keys().sorted() {
       is_skipped = skipped.any(each => path.split('/').has(each.name))
       files.push(ModelFile { level, path, text: texts[path], is_skipped })
@@ -918,7 +935,7 @@ test "with any names skipped, a survey and a rescue match a plain model" (
   })
 
   options = skipped.map(each => "--skip {each}").join(" ")
-  with_ship(files.map(file => "{tops[file.level]}{file.path}={file.text}").join(" "), () => {
+  with_ship(words, () => {
     (plain, text) = (run_command("ship").stdout, run_command("ship {options}").stdout)
     expect text.lines()[0] == plain.lines()[0]
     expect rows_under(text, "Nesting") == rows_under(plain, "Nesting")
