@@ -1,8 +1,7 @@
 # Notes
 
 ## Open questions about the spec
-- **May a folder be called safe to remove if that would lose only skipped files?** The ticket says that a skipped file isn't work, but not that it may be lost. SPEC.md and rules 1 and 8 ask for a copy of *every* file, so a skipped file with no copy still keeps its level, and its folder after a rescue. An old .git may hold the only copy of a commit. The cost is that with `--skip .git`, a nest will often stay at "keep" though all the work is rescued.
-- **Should a skipped file that can't be compared be left out of the report?** By rule 2 it's still under "Not compared", and keeps its level. As the ticket says, it doesn't change the exit code.
+None.
 
 The owner has settled these:
 - **A copy under another name counts.** If hull.txt in one level has the same bytes as old/hull.bak in a kept level, it has a copy. The report names that copy.
@@ -12,7 +11,14 @@ The owner has settled these:
 - **Only contents keep a level.** An executable bit, an empty folder, an empty file's name or a link that points into it doesn't.
 - **The survey only reads.** Only `--rescue` writes, and the user removes the folders.
 - **A link that's saved as text is rw-------,** and has the link's own time.
-- **These limits are accepted:** the survey is slow at a limit of 7 or 8 open files, hard-linked copies are read in full, and a change after a file's last reading goes unseen.
+- **A skipped file with no copy keeps its level,** and its folder after a rescue. An old .git may hold the only copy of a commit.
+- **A skipped file that can't be compared is still reported,** and keeps its level. It doesn't change the exit code.
+- **These limits are accepted:**
+  - The survey is slow at a limit of 7 or 8 open files, or if several long-lived versions begin deep in a nest. Hard-linked copies are read in full.
+  - A change after a file's last reading goes unseen. A file that goes during a run can make two others with its bytes look different.
+  - A level inside a folder with a skipped name counts as a copy. A growing .git can stop a backup from being a level, even if it's skipped.
+  - A variant that's in use, and has most of the project's names, is called safe to remove once its work is rescued.
+  - A sparse file takes its full size in OUT, and a disk that refuses to set modes stops a rescue.
 
 ## Rules that must always hold
 1. No work is lost. A level is called redundant only if each of its files has a byte-identical copy in a kept level higher up.
