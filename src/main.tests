@@ -955,3 +955,121 @@ test "with any names skipped, a survey and a rescue match a plain model" (
     expect_nothing_lost(result.stdout)
   })
 }
+
+// A project whose hull was edited each day, and copied to `{stem}1`, `{stem}2` and so on.
+fn daily_backups(stem: Str, days: Size, same: Str) -> Text {
+  backups = List.filled_by(days, at => nested("{stem}{at + 1}", ["", "{same} hull=hull{at + 1}"]))
+  "{same} hull=hull{days} {backups.join(" ")}"
+}
+
+test "backups side by side are found, though they outnumber the project's files" with scenarios {
+  with_ship(daily_backups("backup-", 5, "crew=crew logo=logo"), () => {
+    expected = """
+      Found 18 files in 6 folders, 1 deep.
+      The project holds 5 nested copies of itself: 1 redundant, 4 to keep.
+      Rescued 4 files.
+
+      Rescued
+        level-1/hull
+        level-2/hull
+        level-3/hull
+        level-4/hull
+
+      After the rescue
+        backup-1  safe to remove, with all that's inside
+        backup-2  safe to remove, with all that's inside
+        backup-3  safe to remove, with all that's inside
+        backup-4  safe to remove, with all that's inside
+        backup-5  safe to remove, with all that's inside
+
+      """
+    expect run_command("ship --rescue saved") == CommandResult { stdout: expected }
+  })
+}
+
+test "23 backups of a hull and 20 parts give 22 old hulls" with scenarios {
+  parts = List.filled_by(20, at => "parts/{at}=part{at}").join(" ")
+  with_ship(daily_backups("backup-", 23, parts), () => {
+    expect run_command("ship --rescue saved").stdout.contains("holds 23 nested copies")
+    expect files_below("saved/").values().sorted()
+      == List.filled_by(22, at => "hull{at + 1}").sorted()
+  })
+}
+
+test "backups with logs beside them are found, though each has its own backup/" with scenarios {
+  backups = daily_backups("backup/", 6, "crew=crew logo=logo backup/readme=readme")
+  logs = List.filled_by(6, at => "backup/{at + 1}.log={at + 1}.log").join(" ")
+  with_ship("{backups} {logs}", () => {
+    expected = """
+      Found 34 files in 14 folders, 3 deep.
+      The project holds 6 nested copies of itself: 1 redundant, 5 to keep.
+      Rescued 5 files.
+
+      Rescued
+        level-1/hull
+        level-2/hull
+        level-3/hull
+        level-4/hull
+        level-5/hull
+
+      After the rescue
+        backup/1  safe to remove, with all that's inside
+        backup/2  safe to remove, with all that's inside
+        backup/3  safe to remove, with all that's inside
+        backup/4  safe to remove, with all that's inside
+        backup/5  safe to remove, with all that's inside
+        backup/6  safe to remove, with all that's inside
+
+      Beside the copies, but not in one, so keep it
+        level 0  backup/1.log
+        level 0  backup/2.log
+        level 0  backup/3.log
+        level 0  backup/4.log
+        level 0  backup/5.log
+        level 0  backup/6.log
+        level 0  backup/readme
+
+      """
+    expect run_command("ship --rescue saved") == CommandResult { stdout: expected }
+  })
+}
+
+test "old backups that aren't levels don't hide the recent ones" with scenarios {
+  var words = "crew=crew logo=logo hull=hull6"
+  for day in 1..=6 {
+    age = if day <= 4 { "{day}" } else { "" }
+    words += " " + nested("backup-{day}", ["", "crew=crew{age} logo=logo{age} hull=hull{day}"])
+  }
+
+  with_ship(words, () => {
+    expected = """
+      Found 21 files in 7 folders, 1 deep.
+      The project holds 2 nested copies of itself: 1 redundant, 1 to keep.
+      Rescued 1 file.
+
+      Rescued
+        level-1/hull
+
+      After the rescue
+        backup-5  check first: it may be a folder in use
+        backup-6  check first: it may be a folder in use
+
+      """
+    expect run_command("ship --rescue saved") == CommandResult { stdout: expected }
+  })
+}
+
+test "packages side by side that share only a license aren't levels" with scenarios {
+  packages = List.filled_by(5, at => {
+    nested("p{at + 1}", ["", "LICENSE=LICENSE README=readme{at + 1} setup.py=setup{at + 1}"])
+  })
+
+  with_ship("LICENSE=LICENSE README=README setup.py=setup.py {packages.join(" ")}", () => {
+    expected = """
+      Found 18 files in 6 folders, 1 deep.
+      No nested copy of this folder was found, so keep all of it.
+
+      """
+    expect run_command("ship") == CommandResult { stdout: expected }
+  })
+}
