@@ -258,3 +258,104 @@ test "a package with the project's license isn't a copy just because its name re
   project = "hull=hull readme=readme crew=crew LICENSE=LICENSE"
   expect_no_copy(nested("lib", [project, "LICENSE=LICENSE a=a b=b", "z=z"]))
 }
+
+// Where a script puts each backup.
+type Filing = at_the_top | wrapped | namesake | in_a_folder | by_month | by_month_at_the_top
+
+fn Filing.route(self, day: Int) -> Text {
+  match self {
+    :at_the_top => "backup-{day}"
+    :wrapped => "day-{day}/files"
+    :namesake => "copy-{day}/ship"
+    :in_a_folder => "backup/{day}"
+    :by_month => "backup/month{day / 2}/{day}"
+    :by_month_at_the_top => "month{day / 2}/{day}"
+  }
+}
+
+// How a backup differs from the project, which is `ship`.
+table Age   | words: Str                               | is_nearly_the_same: Bool {
+  same      | "hull=steel engines=ion art/logo=comet"  | true
+  edited    | "hull=tin engines=ion art/logo=comet"    | true
+  smaller   | "hull=steel engines=ion"                 | true
+  larger    | "hull=steel engines=ion a=1 b=2 c=3 d=4" | true
+  old       | "hull=tin engines=sail art/logo=comet"   | false
+  ancient   | "hull=tin engines=sail art/logo=star"    | false
+  first_day | "hull=paper"                             | false
+}
+
+type RunLength = Int where 1 <= it <= 10
+data Run { filing: Filing, age: Age, length: RunLength, has_logs: Bool }
+type Runs = List<Run> where 1 <= it.size <= 3
+
+test "a backup that's nearly the same as the project isn't hidden by any others" (runs: Runs) {
+  var words = "{ship}", expected = List<Text>(), day = 0
+  for run in runs {
+    for _ in 0..run.length {
+      day += 1
+      route = run.filing.route(day)
+      backup = nested(route, ["", run.age.words])
+      if run.age.is_nearly_the_same { expected += copies("{ship} {backup}") }
+      words += if run.has_logs { " {backup} {route}.log=log{day}" } else { " {backup}" }
+    }
+  }
+
+  found = copies(words)
+  expect expected.filter(each => not found.has(each)) == []
+}
+
+// What a backup has of each of the earlier ones.
+type Trace = nothing | empty_folder | log | whole_copy
+
+test "backups are found whatever each one has of the earlier ones" {
+  (filing, kept) = (each(Filing.all), each(Trace.all))
+  var words = "{ship}", traces = ""
+  for day in 0..12 {
+    route = filing.route(day)
+    words += " {route}.log=log{day} " + nested(route, ["", "{Age.edited.words} {traces}"])
+    match kept {
+      :nothing => {}
+      :empty_folder => traces += " {route}"
+      :log => traces += " {route}.log=log{day}"
+      :whole_copy => traces += " " + nested(route, ["", Age.edited.words])
+    }
+  }
+
+  expect copies(words).filter(each => each.ends_with(" in 0")).sorted()
+    == List.filled_by(12, day => "{filing.route(day)} in 0").sorted()
+}
+
+test "backups with a backup/ of their own are found, as they are without it" {
+  (filing, age) = (each(Filing.in_a_folder, :by_month), each(Age.same, :edited, :old))
+  inner = each("backup", "backup/readme=help", "backup/0.log=begun", numbered_files("backup/x", 9))
+  has_logs = each(false, true)
+  var plain = "{ship} crew=ann backup/readme=help", inner_folders = ""
+  for day in 0..20 {
+    route = filing.route(day)
+    plain += " " + nested(route, ["", "{age.words} crew=ann"])
+    if has_logs { plain += " {route}.log=log{day}" }
+    inner_folders += " " + nested(route, ["", inner])
+  }
+
+  expect copies(plain).size == 20 and copies(plain + inner_folders) == copies(plain)
+}
+
+test "packages that share only a license aren't copies, wherever their own files are" {
+  project = "license=mit readme=ours {numbered_files("src/ours", 6)}"
+  (stem, files) = each(
+    ("p", "readme=theirs src/a=a"),
+    ("src/vendor/p", "readme=theirs src/a=a"),
+    ("src/vendor/p", "src/a=a"),
+  )
+
+  packages = List.filled_by(5, at => nested("{stem}{at}", ["", "license=mit {files}"]))
+  expect_no_copy("{project} {packages.join(" ")}")
+}
+
+test "the project's own folders still count against a copy" {
+  expect_no_copy("a=1 b=2 art/logo=comet docs/manual=read old/a=1 old/b=2")
+  expect_no_copy("license=mit p/license=mit p/a=1 p/b=2 docs/license=mit")
+
+  same = "license=mit ignore=tmp"
+  expect_no_copy(nested("src/lib", ["{same} src/a=1 src/b=2 src/c=3", "{same} src/x=4"]))
+}
