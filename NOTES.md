@@ -1,7 +1,7 @@
 # Notes
 
 ## Open questions about the spec
-None.
+- **Does an empty file or a link count toward "more than half" of a backup's shared files being identical?** The ticket makes no exception, so it does, though one nonempty file still has to be identical. The cost is that packages side by side can be levels if they share a license and several empty files, as each would be alone.
 
 The owner has settled these:
 - **A copy under another name counts.** If hull.txt in one level has the same bytes as old/hull.bak in a kept level, it has a copy. The report names that copy.
@@ -33,10 +33,15 @@ The owner has settled these:
 10. A file under its final name in OUT is whole, even after a kill. All that's reported as rescued is on the disk before the report is printed.
 11. A skipped file is never copied to OUT.
 12. Skipping a name never hides work that isn't skipped. A skipped file never counts as a copy of one that isn't.
+13. Making more backups like the last one never hides a backup that's nearly the same as the project. README.md gives what's still missed.
 
 ## Other rules
 - A folder is laid out like the level around it if they share a file's path, and enough of their names match. If the folder's name or route repeats, that's half of the smaller side's names. If not, it's most of the larger side's, and a third of the shared files must be identical.
-- Such a folder is a copy if a nonempty file is identical at the same path, if another copy has that proof at the same route, or if a copy is inside it.
+- A folder that fails that test, but has a nonempty file that's identical at the same path, is tested again:
+  - Nothing in the first folder of its route, such as backup/, counts against it. If it has new names or changed files in its own backup/, that's so only if the level's backup/ holds another backup too, and either a second file is identical, or NAME.log is beside it, or it lacks only folders there.
+  - If more than half of the shared files are the same, it may also lack the level's other backups, the top's subfolders that hold them, and any file in the top that's named after one of those, as backup-1.log is.
+  - For this, another backup is any copy or lookalike, or any folder that shares a file's path with the level, and half of its own names. Half of the level's names, without the top's other subfolders, will do if it shares two files' paths, or if its name or route repeats.
+- A folder that's laid out like the level is a copy if a nonempty file is identical at the same path, if another copy has that proof at the same route, or if a copy is inside it.
 - A folder with another layout is a copy only in these cases:
   - Most names changed. It has a nonempty file that's identical at the same path, and either the same route led to the level around it, or the nest goes on below it. The nest goes on if one of the next two folders at that route has such a file in common with the one before.
   - The project was reorganized. It shares a file's bytes with the level around it, not counting what may be that level's other backups, and is laid out like the folder at the same route inside it.

@@ -1,5 +1,5 @@
 // Judges whether a folder looks like a copy of one above it, by laying one over the other.
-import ./tree { ContentId, Ends, FolderId, Tree }
+import ./tree { ContentId, Ends, Folder, FolderId, Tree }
 
 // How many folders down it looks to judge one folder. With no limit, each folder of a deep chain
 // would be compared all the way to the bottom.
@@ -14,6 +14,15 @@ pub data Overlap {
   shared_files: Int = 0,     // the shared names that aren't folders
   changed_files: Int = 0,    // of those, the ones that aren't known to be the same
   identical_files: Int = 0,  // and the regular files that are the same, and aren't empty
+  // What doesn't match in the route's first folder, such as backup/, if both sides have one.
+  on_the_way: Mismatch = Mismatch {},
+}
+
+pub data Mismatch {
+  outer_only: Int = 0,
+  outer_only_files: Int = 0,  // the ones of those that aren't folders
+  inner_only: Int = 0,
+  changed_files: Int = 0,
 }
 
 // Whether this folder itself has a regular file with that content, and the file isn't empty.
@@ -41,13 +50,22 @@ pub spec fn shares_work(tree: Tree, outer: FolderId, inner: FolderId) -> Bool {
   }
 }
 
-// `route` leads from `outer` down to `inner`.
-pub fn overlap_of(tree: Tree, outer: FolderId, inner: FolderId, route: [Str]) -> Overlap {
+// `route` leads from `outer` down to `inner`. `backups` are names directly in `outer`, and whatever
+// `inner` lacks of those isn't counted, except in the one that the route goes through.
+pub fn overlap_of(
+  tree: Tree,
+  outer: FolderId,
+  inner: FolderId,
+  route: [Str],
+  backups: Set<Text> = Set(),
+) -> Overlap {
   claim if outer < inner and result.identical_files > 0 { shares_work(tree, outer, inner) }
 
-  // Each pair of folders comes with the rest of the route, which is empty once it has been left.
-  var overlap = Overlap {}, pairs: List<(FolderId, FolderId, [Str])> = [(outer, inner, route)]
-  while pairs.pop() is some((above_id, below_id, rest)) {
+  // Each pair of folders comes with the rest of the route, which is empty once it has been left,
+  // and with the first name of its path.
+  var overlap = Overlap {}
+  var pairs: List<(FolderId, FolderId, [Str], Str?)> = [(outer, inner, route, none)]
+  while pairs.pop() is some((above_id, below_id, rest, branch)) {
     invariant if outer < inner and overlap.identical_files > 0 { shares_work(tree, outer, inner) }
     invariant every pair in pairs {
       if outer < inner {
@@ -56,17 +74,17 @@ pub fn overlap_of(tree: Tree, outer: FolderId, inner: FolderId, route: [Str]) ->
     }
 
     (above, below) = (tree.folders[above_id], tree.folders[below_id])
+    var shared_files = 0, changed_files = 0
     for name, file in below.files {
       twin = above.files.get(name) else continue
-      overlap.shared_names += 1
-      overlap.shared_files += 1
+      shared_files += 1
       if file is :compared(content) and twin == file {
         if has_bytes(tree, content) {
           prove has_work(tree, above_id, content) and has_work(tree, below_id, content)
           overlap.identical_files += 1
         }
       } else {
-        overlap.changed_files += 1
+        changed_files += 1
       }
     }
 
@@ -79,7 +97,8 @@ pub fn overlap_of(tree: Tree, outer: FolderId, inner: FolderId, route: [Str]) ->
       } else {
         shared_folders += 1
         if below.depth - tree.folders[inner].depth < lookahead {
-          pairs.push((twin, subfolder, if way_in == name[..] { rest[1..] } else { [] }))
+          onward: [Str] = if way_in == name[..] { rest[1..] } else { [] }
+          pairs.push((twin, subfolder, onward, branch else name[..]))
         }
       }
     }
@@ -94,12 +113,52 @@ pub fn overlap_of(tree: Tree, outer: FolderId, inner: FolderId, route: [Str]) ->
       above.subfolders.size
     }
 
-    overlap.shared_names += shared_folders
-    overlap.outer_names += above.files.size + outer_folders
-    overlap.inner_names += below.files.size + inner_folders
+    shared_names = shared_files + shared_folders
+    inner_only = below.files.size + inner_folders - shared_names
+    var outer_only = above.files.size + outer_folders - shared_names
+    match branch {
+      none => outer_only -= count_missing(above, below, way_in, backups)
+      some(name) if route.first() == name => {
+        overlap.on_the_way.outer_only += outer_only
+        overlap.on_the_way.outer_only_files += above.files.size - shared_files
+        overlap.on_the_way.inner_only += inner_only
+        overlap.on_the_way.changed_files += changed_files
+      }
+      some(name) => if backups.has(name) { outer_only = 0 }
+    }
+
+    overlap.outer_names += shared_names + outer_only
+    overlap.inner_names += shared_names + inner_only
+    overlap.shared_names += shared_names
+    overlap.shared_files += shared_files
+    overlap.changed_files += changed_files
   }
 
   overlap
+}
+
+// How many of these names, which are all in `above`, aren't in `below`, leaving out `way_in`. It
+// doesn't go through `names`, since a small project may have thousands of backups.
+fn count_missing(above: Folder, below: Folder, way_in: Str?, names: Set<Text>) -> Int {
+  if names.is_empty() { return 0 }
+  files = below.files.count((name, _) => names.has(name) and above.files.has(name))
+  folders = below.subfolders.count(
+    (name, _) => names.has(name) and above.subfolders.has(name) and way_in != name[..]
+  )
+
+  names.size - files - folders - (if way_in is some(name) and names.has(name) { 1 } else { 0 })
+}
+
+// Returns the counts with nothing in the route's first folder held against the copy.
+pub fn Overlap.excusing_the_way(self) -> Overlap {
+  Overlap {
+    outer_names: @outer_names - @on_the_way.outer_only,
+    inner_names: @inner_names - @on_the_way.inner_only,
+    shared_names: @shared_names,
+    shared_files: @shared_files - @on_the_way.changed_files,
+    changed_files: @changed_files - @on_the_way.changed_files,
+    identical_files: @identical_files,
+  }
 }
 
 // Where the folder's name repeats, a copy may be cut short or be from a much smaller project.

@@ -1,5 +1,6 @@
 // Finds the levels: the project, and each copy of it that's somewhere inside.
 import ./likeness { Inventory, lookahead, overlap_of, shares_work }
+import ./neighbors { Neighbors }
 import ./tree { Ends, FolderId, Tree, names_go_through }
 
 part proofs/nesting
@@ -189,7 +190,8 @@ fn candidates_in(tree: Tree, ends: Ends, candidates: [Candidate], outer: Size) -
   around = candidates[candidates[outer].outer].root
   var found = List<Candidate>(), route = List<Str>(), at = Int(root) + 1
   var inventory = Inventory.new(root)
-  spec var last = root  // the folder that `route` leads to
+  var beside: Neighbors? = none  // These are found only if a folder needs them.
+  spec var last = root           // the folder that `route` leads to
   while at < ends[root] {
     invariant are_found_in(tree, root, outer, found)
     invariant inventory.is_of(tree) and inventory.outer == root
@@ -209,8 +211,16 @@ fn candidates_in(tree: Tree, ends: Ends, candidates: [Candidate], outer: Size) -
     prove tree.names_to(id) == tree.names_to(root) + route
     spec last = id
 
-    likeness = compare(tree, ends, edit inventory, id, route, next_at(tree, around, route) == root)
-    if likeness is :unlike {
+    var likeness = compare(tree, ends, edit inventory, id, route, around)
+    if likeness is :shares_a_file {
+      if beside is none { beside = find_neighbors(tree, ends, root, around) }
+      if beside is some(others)
+          and others.hide_a_copy(tree, root, id, route, name_repeats(tree, root, id, route)) {
+        likeness = :same_bytes
+      }
+    }
+
+    if likeness is :unlike | :shares_a_file {
       at += 1
     } else {
       shares_bytes = likeness is :same_bytes
@@ -222,16 +232,46 @@ fn candidates_in(tree: Tree, ends: Ends, candidates: [Candidate], outer: Size) -
   found
 }
 
-type Likeness = unlike | leads_to_copies | same_layout | same_bytes
+// Finds the folders in `root` that are copies of it, or have its layout. It enters none that
+// `candidates_in` doesn't, or each level of a deep nest would be searched to the bottom.
+fn find_neighbors(tree: Tree, ends: Ends, root: FolderId, around: FolderId) -> Neighbors {
+  proved require tree.has_ends(ends)
 
-// `route` leads from the inventory's folder down to `inner`.
+  // Until they're known, any of the subfolders may be a backup.
+  top = tree.folders[root]
+  possible = neighbors.with_logs(top, top.subfolders.keys())
+  var counts = Map<Text, Int>(), route = List<Str>(), at = Int(root) + 1
+  var inventory = Inventory.new(root)
+  while at < ends[root] {
+    invariant inventory.is_of(tree) and inventory.outer == root and Int(root) < at
+
+    id = FolderId.at(tree.folders, at)
+    route.truncate(tree.folders[id].depth - top.depth - 1)
+    route.push(tree.folders[id].name)
+    overlap = overlap_of(tree, root, id, route, possible)
+    if neighbors.has_layout(overlap, name_repeats(tree, root, id, route))
+        or compare(tree, ends, edit inventory, id, route, around) is not :unlike | :shares_a_file {
+      counts.increment(route[0])
+      at = ends[id]
+    } else {
+      at += 1
+    }
+  }
+
+  Neighbors.new(top, counts)
+}
+
+// A folder that only `shares_a_file` has an identical one at the same path, but too little else.
+type Likeness = unlike | shares_a_file | leads_to_copies | same_layout | same_bytes
+
+// `route` leads from the inventory's folder down to `inner`, and that folder is a copy of `around`.
 fn compare(
   tree: Tree,
   ends: Ends,
   edit inventory: Inventory,
   inner: FolderId,
   route: [Str],
-  route_led_to_outer: Bool,
+  around: FolderId,
 ) -> Likeness {
   proved require inventory.outer < inner, inventory.is_of(tree), tree.has_ends(ends)
 
@@ -240,9 +280,8 @@ fn compare(
 
   outer = inventory.outer
   next = next_at(tree, inner, route)
-  is_namesake = tree.folders[inner].name == tree.folders[outer].name
   overlap = overlap_of(tree, outer, inner, route)
-  if overlap.looks_like_copy(is_namesake or next is not none) {
+  if overlap.looks_like_copy(name_repeats(tree, outer, inner, route)) {
     return if overlap.identical_files > 0 { :same_bytes } else { :same_layout }
   }
 
@@ -252,6 +291,7 @@ fn compare(
 
   // Most names may change between two backups, as those of autosaves do. Then a file that stayed
   // the same is enough, if the nest goes on above or below by the same route.
+  route_led_to_outer = next_at(tree, around, route) == outer
   if overlap.identical_files > 0 and (route_led_to_outer or goes_on) { return :same_bytes }
 
   // If the project was reorganized between two backups, the layouts differ. But the nest goes on
@@ -262,7 +302,18 @@ fn compare(
   if was_reorganized { return :same_bytes }
 
   // If the project was begun again, only the name is left, and the copies inside are the proof.
-  if is_namesake and goes_on { :leads_to_copies } else { :unlike }
+  if is_namesake(tree, outer, inner) and goes_on { return :leads_to_copies }
+
+  if overlap.identical_files > 0 { :shares_a_file } else { :unlike }
+}
+
+fn is_namesake(tree: Tree, outer: FolderId, inner: FolderId) -> Bool {
+  tree.folders[inner].name == tree.folders[outer].name
+}
+
+// Whether `inner` has the name of `outer`, or has a folder at the same route inside it.
+fn name_repeats(tree: Tree, outer: FolderId, inner: FolderId, route: [Str]) -> Bool {
+  is_namesake(tree, outer, inner) or next_at(tree, inner, route) is not none
 }
 
 // Returns the folder at `route` in this one, unless that's too far ahead to look.

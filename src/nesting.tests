@@ -340,6 +340,17 @@ test "backups with a backup/ of their own are found, as they are without it" {
   expect copies(plain).size == 20 and copies(plain + inner_folders) == copies(plain)
 }
 
+test "one identical file is enough for such backups, if they have logs or are filed by month" {
+  (filing, has_logs) = each((Filing.in_a_folder, true), (Filing.by_month, false))
+  var words = "{ship}"
+  for day in 0..20 {
+    words += " " + nested(filing.route(day), ["", "{Age.old.words} backup/state=day{day}"])
+    if has_logs { words += " {filing.route(day)}.log=log{day}" }
+  }
+
+  expect copies(words).size == 20
+}
+
 test "packages that share only a license aren't copies, wherever their own files are" {
   project = "license=mit readme=ours {numbered_files("src/ours", 6)}"
   (stem, files) = each(

@@ -34,6 +34,11 @@ def alternating(level, count):
     return {f"body{level // 2}/hull": "steel"}
 
 
+def licensed(level, count):
+    """The same, with a folder in each level that makes the survey look for backups beside it."""
+    return alternating(level, count) | dict.fromkeys([f"license{level}", f"docs/license{level}"], "mit")
+
+
 def bushy(level, count):
     """A real nest, with more folders in each level than can stay open at a limit of 16 files."""
     return {"hull": "steel", "src/a/b/engines": "ion"}
@@ -46,6 +51,7 @@ SHAPES = [
     ("old", diary, None),
     ("old", packaged, None),
     ("old", alternating, None),
+    ("old", licensed, None),
     ("old", bushy, 16),
 ]
 

@@ -37,6 +37,17 @@ def stubs(number):
     return {f"note{number}": "", f"day{number}/ship/hull": "steel"}
 
 
+def daily(number):
+    """Backups in the top folder, each with a log."""
+    return {f"backup-{number}/hull": "steel", f"backup-{number}.log": "done"}
+
+
+def monthly(number):
+    """Backups that are filed by month, each with a log, and with a backup/ of its own."""
+    route = f"backup/month{number // 30}/{number}"
+    return {f"{route}/hull": "steel", f"{route}/backup/state": "begun", f"{route}.log": "done"}
+
+
 # Each shape comes with its greatest width, and the number of copies that it has at a width.
 SHAPES = [
     (packages, 16000, lambda width: 0),
@@ -45,6 +56,8 @@ SHAPES = [
     (shelved, 8000, lambda width: 0),
     (interleaved, 3000, lambda width: width),
     (stubs, 8000, lambda width: width),
+    (daily, 8000, lambda width: width),
+    (monthly, 5000, lambda width: width),
 ]
 
 

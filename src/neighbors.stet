@@ -1,0 +1,74 @@
+// Judges a folder again without the other backups around it. They're no part of the project, so a
+// copy isn't any less like the project for lacking them.
+import ./likeness { Overlap, overlap_of, shares_work }
+import ./tree { Folder, FolderId, Tree }
+
+// Where a level keeps the folders that have its layout, whether or not they're levels.
+pub type Neighbors {
+  counts: Map<Text, Int>,  // how many of them each of its top's subfolders is or holds
+  names: Set<Text>,        // those subfolders, and their logs
+}
+
+pub fn Neighbors.new(top: Folder, take counts: Map<Text, Int>) -> Neighbors {
+  names = with_logs(top, counts.keys())
+  Neighbors { counts, names }
+}
+
+// Adds each file in `top` that's named after one of these folders, as backup-1.log is.
+pub fn with_logs(top: Folder, folders: [Text]) -> Set<Text> {
+  var names = Set.of(folders)
+  logs = top.files.keys().filter(name => names.has(name.cut_last('.').0))
+  names.extend(logs)
+  names
+}
+
+// This goes by names alone, so that it covers old backups too. A single file, such as a license,
+// may be half of a small project's names, so then it has to be half of the folder's own.
+pub fn has_layout(overlap: Overlap, name_repeats: Bool) -> Bool {
+  outer_names = overlap.outer_names - overlap.on_the_way.outer_only
+  inner_names = overlap.inner_names - overlap.on_the_way.inner_only
+  if overlap.shared_files <= 0 { return false }
+  if 2 * overlap.shared_names >= inner_names { return true }
+  (name_repeats or overlap.shared_files > 1) and 2 * overlap.shared_names >= outer_names
+}
+
+// Whether `inner`, which is at `route` in the level `outer`, looks like a copy but for these.
+pub fn Neighbors.hide_a_copy(
+  self,
+  tree: Tree,
+  outer: FolderId,
+  inner: FolderId,
+  route: [Str],
+  name_repeats: Bool,
+) -> Bool {
+  claim if outer < inner and result { shares_work(tree, outer, inner) }
+
+  overlap = overlap_of(tree, outer, inner, route)
+  if overlap.identical_files <= 0 { return false }
+  is_in_backup_folder = @is_in_backup_folder(tree, inner, route, overlap)
+  if is_in_backup_folder and overlap.excusing_the_way().looks_like_copy(name_repeats) {
+    return true
+  }
+
+  // Packages side by side have one layout too, so here most of the shared files must be the same.
+  var alone = overlap_of(tree, outer, inner, route, @names)
+  if is_in_backup_folder { alone = alone.excusing_the_way() }
+  2 * alone.changed_files < alone.shared_files and alone.looks_like_copy(name_repeats)
+}
+
+// Whether the route's first folder is one for backups. If `inner` has something of its own in a
+// folder of that name, it may instead be a package in the project's src/, with a src/ of its own.
+fn Neighbors.is_in_backup_folder(
+  self,
+  tree: Tree,
+  inner: FolderId,
+  route: [Str],
+  overlap: Overlap,
+) -> Bool {
+  way = overlap.on_the_way
+  if way.inner_only == 0 and way.changed_files == 0 { return true }
+
+  is_one_of_several = @counts.get(route[0]) is some(count) and count > 1
+  has_log = tree.folders[tree.parent_of(inner)].files.has("{tree.folders[inner].name}.log")
+  is_one_of_several and (overlap.identical_files > 1 or has_log or way.outer_only_files == 0)
+}
