@@ -1073,3 +1073,64 @@ test "packages side by side that share only a license aren't levels" with scenar
     expect run_command("ship") == CommandResult { stdout: expected }
   })
 }
+
+test "skipping the project's name doesn't hide an early backup" with scenarios {
+  built = "crew=crew hull=hull ship=ship"
+  with_ship(
+    nested("backup/ship", [built, built, "sketch=sketch", "idea=idea bin/ship=demo"]),
+    () => {
+      expected = """
+        Found 9 files in 8 folders, 7 deep.
+        The project holds 1 nested copy of itself: 0 redundant, 1 to keep.
+        Rescued 2 files.
+
+        Rescued
+          level-1/backup/ship/backup/ship/idea
+          level-1/backup/ship/sketch
+
+        After the rescue
+          backup/ship  keep: not all of it is rescued
+
+        """
+      expect run_command("ship --skip ship --rescue saved") == CommandResult { stdout: expected }
+    },
+  )
+}
+
+test "skipping the backups' folder takes its log, but not the early backup in it" with scenarios {
+  same = "crew=crew hull=hull"
+  with_ship(nested("backup/ship", [same, "{same} backup/log=backup/log", "sketch=sketch"]), () => {
+    expected = """
+      Found 6 files in 5 folders, 4 deep.
+      The project holds 1 nested copy of itself: 0 redundant, 1 to keep.
+
+      Nesting
+        level 0  the project itself
+        level 1  backup/ship in the level before
+
+      Verdicts
+        level 0  keep  the project itself
+        level 1  keep  has work that's nowhere higher up
+
+      Work with no copy higher up
+        level 1  only here  backup/ship/sketch
+
+      Versions of backup/ship/sketch
+        6 bytes  kept in level 1  found in level 1
+
+      2 files have no version but the one in level 0.
+
+      """
+    expect run_command("ship --skip backup") == CommandResult { stdout: expected }
+  })
+}
+
+test "at a level's route, an unreadable file is skipped, but not such a folder" with scenarios {
+  (entry, exit_code) = each(("backup/ship=game", 0), ("backup/ship/sketch=sketch", 1))
+  with_ship(two_hulls("", entry), () => {
+    main_host().edit_disk(disk => { disk.denied = ["ship/backup/ship/backup/ship"] })
+    result = run_command("ship --skip {each("ship", "backup")} {each("", "--rescue saved")}")
+    expect result.exit_code == exit_code
+    expect result.stdout.ends_with("Not compared\n  level 1  backup/ship: access is denied\n")
+  })
+}
