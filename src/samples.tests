@@ -26,9 +26,11 @@ pub fn put_ship(edit disk: FakeDisk, words: Str) {
   }
 }
 
-pub fn tree_of(words: Str) -> Tree {
+// `denied` are the paths of any files and folders that can't be opened.
+pub fn tree_of(words: Str, denied: [Text] = []) -> Tree {
   var disk = FakeDisk.new()
   put_ship(edit disk, words)
+  disk.denied = denied.map(path => "ship/{path}")
   with Fs, Disk, FileInfo, FileControl = take disk {
     descent.descend(io.Folder.open_to_read("ship"), 8)
   }
