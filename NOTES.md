@@ -63,6 +63,6 @@ The owner has settled these:
 - Rescued files belong to whoever ran the rescue, and have no set-user-ID, set-group-ID or sticky bit. The folders in OUT are private, as OUT is. A disk that ignores modes, or rounds times, keeps what it can.
 - A file that isn't rescued leaves no part of itself in OUT, and no empty folder, unless the disk refuses to remove them. A rescue that's killed may leave OUT/unfinished and empty folders.
 - A skipped file's own copy may be any file with its bytes, skipped or not.
-- A level inside a folder with a skipped name isn't skipped, since its files' paths begin at its own top. A backup there that isn't taken for a level is.
-- A folder that can't be entered counts as one file, so it's skipped if its path has a skipped name.
+- A level inside a folder with a skipped name isn't skipped, since its files' paths begin at its own top. A backup there that isn't taken for a level is, unless it's at its level's own route.
+- A folder that can't be entered counts as one file, so it's skipped if its path has a skipped name, unless it's at its level's own route. The same goes for one that's mounted a second time, and for an entry whose kind can't be found out.
 - A NAME may begin with a dash, as in `--skip -old`.

@@ -57,7 +57,7 @@ pub fn descend(take top: io.Folder, capacity: Capacity, purpose: Purpose = :surv
   descent.record_entries(descent.tree.top(), entries)
   while descent.pending.pop() is some(next) {
     descent.enter(next) catch reason {
-      descent.tree.put_file(next.parent, next.name, :unchecked(:unreadable(reason)))
+      descent.tree.put_file(next.parent, next.name, :unchecked(:unreadable_folder(reason)))
     }
   }
 
@@ -98,13 +98,16 @@ fn Descent.record_entries(edit self, id: FolderId, entries: [disk.Entry]) {
 
   var subfolders = List<Text>()
   for entry in entries {
-    {
-      kind = if entry.kind is :unknown {
-        @handles.in_folder(@tree, id, folder => disk.kind_of(folder, entry.name))
-      } else {
-        entry.kind
+    kind = if entry.kind is :unknown {
+      @handles.in_folder(@tree, id, folder => disk.kind_of(folder, entry.name)) catch reason {
+        @tree.put_file(id, entry.name, :unchecked(:unreadable_folder(reason)))
+        continue
       }
+    } else {
+      entry.kind
+    }
 
+    {
       if kind is :folder {
         subfolders.push(entry.name)
       } else {

@@ -114,7 +114,9 @@ test "a folder or a file that became a link after it was listed isn't followed" 
   FileInfo.read_folder.answer_next(:ok([unix.Entry { name: copy "a".bytes, kind }]))
 
   found = descend_ship()
-  expect found.folders.size == 1 and found.folders[0].files["a"] is :unchecked(:unreadable(_))
+  expect found.folders.size == 1
+    and found.folders[0].files["a"] is :unchecked(problem)
+    and if kind is :folder { problem is :unreadable_folder(_) } else { problem is :unreadable(_) }
   expect Disk.read_at never called
 }
 
@@ -150,7 +152,7 @@ test "a folder that can't be read is recorded, and the descent goes on" {
   for path in ["ship/a/hull", "ship/b/hull"] { Fs.files[path] = [] }
   file_details.chmod("ship/a", 0)
   found = descend_ship()
-  expect found.folders[0].files["a"] == :unchecked(:unreadable(:denied))
+  expect found.folders[0].files["a"] == :unchecked(:unreadable_folder(:denied))
   expect paths_of(found) == ["ship/a", "ship/b/hull"]
 }
 
@@ -184,7 +186,7 @@ test "an entry whose kind can't be found out is recorded" {
   Fs.files["ship/a/hull"] = []
   FileInfo.read_folder.answer_next(:ok([unix.Entry { name: copy "a".bytes, kind: :unknown }]))
   FileInfo.stat.answer_next(:failed(:other))
-  expect descend_ship().folders[0].files["a"] == :unchecked(:unreadable(:other))
+  expect descend_ship().folders[0].files["a"] == :unchecked(:unreadable_folder(:other))
 }
 
 test "a listing that doesn't give kinds still leads into folders" {

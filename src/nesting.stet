@@ -109,6 +109,21 @@ pub fn find_levels(tree: Tree) -> Nest {
   nest
 }
 
+pub fn numbers_by_top(levels: [Level]) -> Map<FolderId, Size> {
+  claim every level in levels { result.has(level.root) }
+  claim every root, number in result { number < levels.size and levels[number].root == root }
+
+  var numbers = Map<FolderId, Size>()
+  for number, level in levels {
+    invariant every done in 0..number { numbers.has(levels[done].root) }
+    invariant every root, done in numbers { done < number and levels[done].root == root }
+
+    numbers[level.root] = number
+  }
+
+  numbers
+}
+
 // Whether folder `id` is within `root`, with no candidate between them.
 spec fn is_nearest(tree: Tree, candidates: [Candidate], root: FolderId, id: FolderId) -> Bool {
   tree.is_within(id, root) and every other in candidates {

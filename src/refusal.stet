@@ -22,7 +22,9 @@ pub fn check_outside(out: Setting, project: Tree) {
 
   // OUT's parent is none of the folders that were entered, but it could be below one that wasn't.
   if project.folders.any(
-    folder => folder.files.any((_, file) => file is :unchecked(:unreadable(_)))
+    folder => folder.files.any(
+      (_, file) => file is :unchecked(:unreadable(_) | :unreadable_folder(_))
+    )
   ) {
     fail obstacle
   }

@@ -57,7 +57,11 @@ test "if the way up from OUT is barred, the survey has to have seen everything" 
   parent = file_details.metadata("shipyard", true) else panic("it was just made")
   saw_all = each(false, true)
   if not saw_all {
-    project.put_file(project.top(), "locked", :unchecked(:unreadable(:denied)))
+    project.put_file(
+      project.top(),
+      "locked",
+      :unchecked(each(:unreadable(:denied), :unreadable_folder(:denied))),
+    )
   }
 
   FileInfo.stat.answer_next(:ok(parent))

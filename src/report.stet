@@ -220,8 +220,8 @@ fn problems(survey: Survey) -> List<List<Text>> {
 
 fn explain(problem: Problem) -> Text {
   match problem {
-    :unreadable(:changed) => "it changed during the survey"
-    :unreadable(reason) => "{reason}"
+    :unreadable(:changed) | :unreadable_folder(:changed) => "it changed during the survey"
+    :unreadable(reason) | :unreadable_folder(reason) => "{reason}"
     :special => "it's a pipe, a socket or a device"
     :seen_before => "it's another of these folders, mounted a second time"
   }

@@ -1,12 +1,15 @@
 // Decides which files --skip takes. It goes by names alone, and only once the levels are known.
 import ./nesting { Level, is_nest_of }
+import ./starts { Starts, is_start, is_unentered_start }
 import ./tree { FolderId, Tree }
 
-// Whether folder `outer` is on the path to folder `id` from the top of the level that `id` is part
-// of. That top itself isn't, and nor is anything above it.
+// Whether folder `outer` is on the path to folder `id` from the nearest start around `id`. That
+// start itself isn't, and nor is anything above it.
 spec fn is_on_path(tree: Tree, levels: [Level], outer: FolderId, id: FolderId) -> Bool {
-  tree.is_within(id, outer) and every level in levels {
-    if tree.is_within(id, level.root) { not tree.is_within(level.root, outer) }
+  tree.is_within(id, outer) and every start: FolderId, _ in tree.folders {
+    if is_start(tree, levels, start) and tree.is_within(id, start) {
+      not tree.is_within(start, outer)
+    }
   }
 }
 
@@ -16,13 +19,18 @@ spec fn is_skipped_folder(tree: Tree, levels: [Level], names: Set<Text>, id: Fol
   }
 }
 
-// A file is skipped if it has one of the `names`, or is directly in one of the `folders`.
-pub type Skips { pub readonly names: Set<Text>, folders: Set<FolderId> }
+// A file is skipped if it has one of the `names`, or is directly in one of the `folders`, unless
+// it's really a start that wasn't entered.
+pub type Skips { pub readonly names: Set<Text>, folders: Set<FolderId>, starts: Starts }
 
-// Whether it takes just the files that have one of its names in their path from their level's top.
+// Whether it takes just the files that have one of its names in their path from the nearest start.
 pub spec fn Skips.is_of(self, tree: Tree, levels: [Level]) -> Bool {
   every id: FolderId, _ in tree.folders {
-    @folders.has(id) == is_skipped_folder(tree, levels, @names, id)
+    every name: Text {
+      @takes(id, name)
+        == ((@names.has(name) or is_skipped_folder(tree, levels, @names, id))
+          and not is_unentered_start(tree, levels, id, name))
+    }
   }
 }
 
@@ -31,21 +39,28 @@ pub fn Skips.find(tree: Tree, levels: [Level], names: Set<Text>) -> Skips {
 
   claim result.is_of(tree, levels) and identical(result.names, names)
 
-  tops = Set.of(levels.map(level => level.root))
+  starts = Starts.find(tree, levels)
   var folders = Set<FolderId>()
   for id: FolderId, folder in tree.folders {
     invariant every done: FolderId {
       folders.has(done) == (Int(done) < Int(id) and is_skipped_folder(tree, levels, names, done))
     }
 
-    if not tops.has(id) and (names.has(folder.name) or folders.has(tree.parent_of(id))) {
+    prove every outer: FolderId {
+      is_on_path(tree, levels, outer, id)
+        == (not is_start(tree, levels, id)
+          and (outer == id
+            or (tree.above(id) is some(parent) and is_on_path(tree, levels, outer, parent))))
+    }
+
+    if not starts.folders.has(id) and (names.has(folder.name) or folders.has(tree.parent_of(id))) {
       folders.add(id)
     }
   }
 
-  Skips { names, folders }
+  Skips { names, folders, starts }
 }
 
 pub fn Skips.takes(self, folder: FolderId, name: Text) -> Bool {
-  @names.has(name) or @folders.has(folder)
+  (@names.has(name) or @folders.has(folder)) and not @starts.unentered.has((folder, name))
 }

@@ -346,14 +346,7 @@ fn share_out_files(
     owned.map(own => own.file) == files_of(tree, levels, number, tree.folders.size)
   }
 
-  var numbers = Map<FolderId, Size>()
-  for number, level in levels {
-    invariant every done in 0..number { numbers.has(levels[done].root) }
-    invariant every root, done in numbers { done < number and levels[done].root == root }
-
-    numbers[level.root] = number
-  }
-
+  numbers = nesting.numbers_by_top(levels)
   var files = List.filled(levels.size, List<OwnFile>())
   var positions =
     SideTable<FolderId, Position>.filled(tree.folders, Position { level: 0, path: none })

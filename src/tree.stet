@@ -30,8 +30,14 @@ pub type File = compared(ContentId) | unchecked(Problem)
 
 pub type Problem =
   | unreadable(FsError)
-  | special      // a pipe, a socket or a device, which has no bytes to compare
-  | seen_before  // a folder that's also mounted at another place in the tree
+  | unreadable_folder(FsError)  // or an entry whose kind couldn't be found out
+  | special                     // a pipe, a socket or a device, which has no bytes to compare
+  | seen_before                 // a folder that's also mounted at another place in the tree
+
+// Whether this name is a subfolder that wasn't entered, and so is among the files.
+pub fn Folder.has_unentered(self, name: Str) -> Bool {
+  @files.get(name) is some(:unchecked(:unreadable_folder(_) | :seen_before))
+}
 
 // The top is first, and each folder is followed at once by all the folders below it.
 pub type Tree {
@@ -252,6 +258,16 @@ pub proof fn within_is_transitive(tree: Tree, inner: FolderId, middle: FolderId,
   decreases Int(inner)
 
   if tree.above(inner) is some(parent) { within_is_transitive(tree, parent, middle, outer) }
+}
+
+pub proof fn within_is_deeper(tree: Tree, inner: FolderId, outer: FolderId) {
+  claim if Int(inner) < tree.folders.size and tree.is_within(inner, outer) {
+    tree.folders[outer].depth <= tree.folders[inner].depth
+  }
+
+  decreases Int(inner)
+
+  if tree.above(inner) is some(parent) { within_is_deeper(tree, parent, outer) }
 }
 
 // What passes from each folder to its parent, passes to all the folders around it.
