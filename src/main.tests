@@ -1134,3 +1134,24 @@ test "at a level's route, an unreadable file is skipped, but not such a folder" 
     expect result.stdout.ends_with("Not compared\n  level 1  backup/ship: access is denied\n")
   })
 }
+
+test "a copy whose name ends in a space can't be taken for the folder beside it" with scenarios {
+  with_ship("crew=crew hull=hull logo=logo map=map old/sketch=old/sketch", () => {
+    for name in ["crew", "hull", "logo", "map"] { write_file("ship/old /{name}", name) }
+    write_file("ship/old /my art  / red hull", "red")
+    expected = """
+      Found 10 files in 4 folders, 2 deep.
+      The project holds 1 nested copy of itself: 0 redundant, 1 to keep.
+      Rescued 1 file.
+
+      Rescued
+        level-1/my art\\x20\\x20/\\x20red hull
+
+      After the rescue
+        old\\x20  safe to remove, with all that's inside
+
+      """
+    expect run_command("ship --rescue saved") == CommandResult { stdout: expected }
+    expect read_file("saved/level-1/my art  / red hull") == "red"
+  })
+}
