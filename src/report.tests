@@ -89,6 +89,25 @@ test "no name can steer the terminal, in any section" {
   )
 }
 
+test "a blank at the end of a name shows in every section" {
+  (same, blank) = ("a=1 b=2 c=3", "\u{a0}")
+  words = nested("old#/ship", ["{same} body#=steel old#/log#=x", "{same} hull#=steel new#=tin"])
+  var found = tree_of("{words} rival#/ship/a=9".replace("#", blank))
+  inner = found.follow(found.top(), ["old{blank}", "ship"]) else panic("it was just made")
+  link = found.add_content(:link("far{blank}/away{blank}"))
+  found.put_file(inner, "link{blank}", :compared(link))
+  found.put_file(inner, "pipe{blank}", :unchecked(:special))
+
+  survey = Survey.of(found)
+  work = versions.unique_work(survey, versions.homes_of(survey))
+  outcome = each(rescue.Outcome.rescued, :unwritable(:full))
+  text = report(survey) + rescue_report(survey, work.map(each => Attempt { work: each, outcome }))
+  expect not text.contains(blank)
+  for name in ["old", "body", "log", "hull", "new", "rival", "far", "away", "link", "pipe"] {
+    expect text.contains(name + `\xc2\xa0`)
+  }
+}
+
 test "a skipped file with no copy keeps its level, though it isn't listed as work" {
   same = "a=1 b=2 c=3"
   words =
