@@ -34,6 +34,7 @@ The owner has settled these:
 11. A skipped file is never copied to OUT.
 12. Skipping a name never hides work that isn't skipped. A skipped file never counts as a copy of one that isn't.
 13. Making more backups like the last one never hides a backup that's nearly the same as the project. README.md gives what's still missed.
+14. Two names that differ by blanks at either end never look the same in the report.
 
 ## Other rules
 - A folder is laid out like the level around it if they share a file's path, and enough of their names match. If the folder's name or route repeats, that's half of the smaller side's names. If not, it's most of the larger side's, and a third of the shared files must be identical.
@@ -56,7 +57,8 @@ The owner has settled these:
 - A pipe, a socket, a device, a file that changed while it was being compared, and a folder that's mounted in the tree a second time aren't compared. Each keeps its level, and makes the exit code 1 unless it's skipped.
 - A file has changed if its inode, its size or its change time has, even if its bytes haven't.
 - A report that can't be written makes the exit code 3, even if it would have been 1. If its reader has gone away, as after `| head`, the code is 141.
-- In names, control characters and bytes that aren't UTF-8 are printed as `\x0a`, and a backslash as `\\`.
+- In names, control characters and bytes that aren't UTF-8 are printed as `\x0a`, and a backslash as `\\`. Paths are sorted as they're printed.
+- Each blank at the start or end of a name is printed by its bytes too, as in `old\x20`, in any path or link's target. A blank is any of Unicode's spaces, the empty Braille cell, or an invisible character such as a zero-width space, but not a variation selector or a tag, which may end an emoji.
 - If OUT exists and is inside FOLDER too, the refusal says "exists". If its parent is missing, it says that. OUT is also "inside" if its parent is one of FOLDER's folders, mounted somewhere else. If the folders above OUT can't all be looked at, and part of FOLDER couldn't be read, it's refused too, since it might be inside.
 - A file that the rescue can't read, or finds changed, makes its folder "keep" even if a twin of it was rescued, since its bytes are no longer known. One that only couldn't be written doesn't, if its twin was rescued.
 - A link has changed if its target has.

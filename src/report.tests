@@ -91,9 +91,11 @@ test "no name can steer the terminal, in any section" {
 
 test "a blank at the end of a name shows in every section" {
   (same, blank) = ("a=1 b=2 c=3", "\u{a0}")
-  words = nested("old#/ship", ["{same} body#=steel old#/log#=x", "{same} hull#=steel new#=tin"])
+  words =
+    nested("old#/ship", ["{same} body#=steel old#/log#=x", "{same} hull#=steel", "{same} new#=tin"])
   var found = tree_of("{words} rival#/ship/a=9".replace("#", blank))
-  inner = found.follow(found.top(), ["old{blank}", "ship"]) else panic("it was just made")
+  inner = found.follow(found.top(), ["old{blank}", "ship", "old{blank}", "ship"])
+    else panic("it was just made")
   link = found.add_content(:link("far{blank}/away{blank}"))
   found.put_file(inner, "link{blank}", :compared(link))
   found.put_file(inner, "pipe{blank}", :unchecked(:special))

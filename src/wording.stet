@@ -1,21 +1,44 @@
 // Turns names and level numbers into text for the report.
 import system
+import unicode
 
 // Spells a name or a path so that it can't break a line or steer the terminal, and so that two
 // different names never look the same because of it.
-pub fn shown(name: Str) -> Text {
+pub fn shown(path: Str) -> Text {
   var text = ""
-  for char in name.chars {
-    if char == '\\' {
-      text.add(`\\`)
-    } else if char.is_unsafe_to_print() {
-      for byte in system.raw_name_bytes("{char}") { text.add(`\x` + byte.hex(2)) }
-    } else {
-      text.push_char(char)
+  for name in path.split('/') {
+    (before, rest) = unicode.split_prefix_where(name, is_blank)
+    (middle, after) = unicode.split_suffix_where(rest, is_blank)
+    add_bytes(edit text, before)
+    for char in middle.chars {
+      if char == '\\' {
+        text.add(`\\`)
+      } else if char.is_unsafe_to_print() {
+        add_bytes(edit text, system.raw_name_bytes("{char}"))
+      } else {
+        text.push_char(char)
+      }
     }
+
+    add_bytes(edit text, after)
+    text.push('/')
   }
 
+  _ = text.pop()  // No slash follows the last name.
   text
+}
+
+fn add_bytes(edit text: Text, bytes: [u8]) {
+  for byte in bytes { text.add(`\x` + byte.hex(2)) }
+}
+
+// Whether a character shows as a gap, or as nothing.
+fn is_blank(char: Char) -> Bool {
+  match char {
+    '\u{2800}' => true                                            // the empty Braille cell
+    '\u{fe00}'..='\u{fe0f}' | '\u{e0020}'..='\u{e01ef}' => false  // These end emoji and flags.
+    else => char.is_space() or unicode.is_default_ignorable(char)
+  }
 }
 
 expect shown("hüll 1.txt") == "hüll 1.txt"
