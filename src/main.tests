@@ -814,7 +814,7 @@ test "a skipped file that's left with no copy is no failure, but keeps its folde
         level-1/hull
 
       After the rescue
-        backup/ship  keep: not all of it is rescued
+        backup/ship  keep: only skipped files aren't rescued
 
       """
     problems: Str = if is_readable {
@@ -1089,7 +1089,7 @@ test "skipping the project's name doesn't hide an early backup" with scenarios {
           level-1/backup/ship/sketch
 
         After the rescue
-          backup/ship  keep: not all of it is rescued
+          backup/ship  keep: only skipped files aren't rescued
 
         """
       expect run_command("ship --skip ship --rescue saved") == CommandResult { stdout: expected }
