@@ -931,7 +931,7 @@ test "with any names skipped, a survey and a rescue match a plain model" (
 
   advised = tops.filter(at => at.count("/") == 1).map(at => {
     is_needed = stranded.any(file => tops[file.level].starts_with(at))
-    "{at.trim_suffix("/")} {if is_needed { "keep: not all of it is rescued" } else { "safe to remove, with all that's inside" }}"
+    "{at.trim_suffix("/")} {if is_needed { "keep: only skipped files aren't rescued" } else { "safe to remove, with all that's inside" }}"
   })
 
   options = skipped.map(each => "--skip {each}").join(" ")

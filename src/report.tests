@@ -328,3 +328,59 @@ test "a level is called safe to remove only if its nest begins with most of the 
       }
   }
 }
+
+// What becomes of a file. Level 0 has the bytes of a `copied` one, and any other has its own.
+type Fate = copied | rescued | unwritable | unreadable | not_compared
+
+// A file in one of two nests, in the outer or the inner level.
+data Extra { is_in_old: Bool, is_deeper: Bool, is_skipped: Bool, fate: Fate }
+type Extras = List<Extra> where it.size <= 5
+
+fn Extra.nest(self) -> Str {
+  if @is_in_old { "old" } else { "ship" }
+}
+
+fn Extra.is_left(self) -> Bool {
+  @fate is not :copied and (@is_skipped or @fate is not :rescued)
+}
+
+test "a folder's advice says that only skipped files aren't rescued just when that's so" (
+  extras: Extras,
+) {
+  same = "a=1 b=2 c=3 d=4"
+  var words = nested("ship", [same, same, same]) + " " + nested("old", ["", same, same])
+  var denied = List<Text>(), fates = Map<Text, Fate>()
+  for at, extra in extras {
+    level = "{extra.nest()}/".repeat(if extra.is_deeper { 2 } else { 1 })
+    path = "{level}art/{if extra.is_skipped { "cache" } else { "drafts" }}/{at}"
+    words += if extra.fate is :copied { " {path}=1" } else { " {path}=draft{at}" }
+    fates["{at}"] = extra.fate
+    if extra.fate is :not_compared { denied.push(path) }
+  }
+
+  survey = Survey.of(tree_of(words, denied), Set.of(["cache"]))
+  attempts = versions.unique_work(survey, versions.homes_of(survey))
+    .filter(work => work.level > 0)
+    .map(work => Attempt {
+      work,
+      outcome: match fates[work.name] {
+        :unwritable => :unwritable(:full)
+        :unreadable => :unreadable(:changed)
+        else => :rescued
+      },
+    })
+
+  rows = rescue_report(survey, attempts).lines().map(line => line.words().list().join(" "))
+  for route in ["ship", "old"] {
+    left = extras.filter(extra => extra.nest() == route and extra.is_left())
+    advised: Str = if left.any(extra => not extra.is_skipped) {
+      "keep: not all of it is rescued"
+    } else if left.is_empty() {
+      "safe to remove, with all that's inside"
+    } else {
+      "keep: only skipped files aren't rescued"
+    }
+
+    expect rows.has("{route} {advised}")
+  }
+}
