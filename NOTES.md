@@ -35,6 +35,7 @@ The owner has settled these:
 12. Skipping a name never hides work that isn't skipped. A skipped file never counts as a copy of one that isn't.
 13. Making more backups like the last one never hides a backup that's nearly the same as the project. README.md gives what's still missed.
 14. Two names that differ by blanks at either end never look the same in the report.
+15. I'm told that only skipped files aren't rescued just when that's so.
 
 ## Other rules
 - A folder is laid out like the level around it if they share a file's path, and enough of their names match. If the folder's name or route repeats, that's half of the smaller side's names. If not, it's most of the larger side's, and a third of the shared files must be identical.
@@ -60,7 +61,7 @@ The owner has settled these:
 - In names, control characters and bytes that aren't UTF-8 are printed as `\x0a`, and a backslash as `\\`. Paths are sorted as they're printed.
 - Each blank at the start or end of a name is printed by its bytes too, as in `old\x20`, in any path or link's target. A blank is any of Unicode's spaces, the empty Braille cell, or an invisible character such as a zero-width space, but not a variation selector or a tag, which may end an emoji.
 - If OUT exists and is inside FOLDER too, the refusal says "exists". If its parent is missing, it says that. OUT is also "inside" if its parent is one of FOLDER's folders, mounted somewhere else. If the folders above OUT can't all be looked at, and part of FOLDER couldn't be read, it's refused too, since it might be inside.
-- A file that the rescue can't read, or finds changed, makes its folder "keep" even if a twin of it was rescued, since its bytes are no longer known. One that only couldn't be written doesn't, if its twin was rescued.
+- A file that the rescue can't read, or finds changed, makes its folder "keep" even if a twin of it was rescued, since its bytes are no longer known. One that only couldn't be written doesn't, if its twin was rescued, and nor does it rule out "only skipped files aren't rescued".
 - A link has changed if its target has.
 - Rescued files belong to whoever ran the rescue, and have no set-user-ID, set-group-ID or sticky bit. The folders in OUT are private, as OUT is. A disk that ignores modes, or rounds times, keeps what it can.
 - A file that isn't rescued leaves no part of itself in OUT, and no empty folder, unless the disk refuses to remove them. A rescue that's killed may leave OUT/unfinished and empty folders.

@@ -5,7 +5,7 @@ import ./rescue { Attempt }
 import ./survey { Survey, is_skipped_or_not }
 import ./tree { ContentId, File, FolderId }
 
-pub type Advice = keep | check_first | safe
+pub type Advice = keep | keep_for_skipped | check_first | safe
 
 spec fn was_rescued(attempts: [Attempt], content: ContentId) -> Bool {
   any each in attempts { each.outcome is :rescued and each.work.content == content }
@@ -20,9 +20,10 @@ spec fn is_saved(survey: Survey, attempts: [Attempt], file: File, is_skipped: Bo
       or (is_skipped and survey.level_has_as(0, file, true)))
 }
 
-spec fn lacks_a_copy(survey: Survey, attempts: [Attempt], id: FolderId) -> Bool {
+// Whether this folder itself has a file that isn't saved, among its skipped files or the others.
+spec fn lacks_a_copy(survey: Survey, attempts: [Attempt], id: FolderId, is_skipped: Bool) -> Bool {
   Int(id) < survey.tree.folders.size and any name, file in survey.tree.folders[id].files {
-    not is_saved(survey, attempts, file, survey.skips.takes(id, name))
+    survey.skips.takes(id, name) == is_skipped and not is_saved(survey, attempts, file, is_skipped)
   }
 }
 
@@ -30,9 +31,10 @@ spec fn has_unreadable(attempts: [Attempt], id: FolderId) -> Bool {
   any each in attempts { each.outcome is :unreadable(_) and each.work.folder == id }
 }
 
-// Whether this folder itself has a file that isn't saved, or that the rescue couldn't read.
-spec fn has_unsaved_file(survey: Survey, attempts: [Attempt], id: FolderId) -> Bool {
-  lacks_a_copy(survey, attempts, id) or has_unreadable(attempts, id)
+// Whether this folder itself has a file that's neither skipped nor saved, or that the rescue
+// couldn't read.
+spec fn has_unsaved_work(survey: Survey, attempts: [Attempt], id: FolderId) -> Bool {
+  lacks_a_copy(survey, attempts, id, false) or has_unreadable(attempts, id)
 }
 
 // Whether a folder goes if someone removes every level that's called safe.
@@ -64,12 +66,19 @@ pub fn advise(survey: Survey, attempts: [Attempt]) -> List<Advice> {
   claim every number, level in survey.nest.levels {
     (result[number] is :keep)
       == (number == 0 or any id: FolderId {
-        survey.tree.is_within(id, level.root) and has_unsaved_file(survey, attempts, id)
+        survey.tree.is_within(id, level.root) and has_unsaved_work(survey, attempts, id)
+      })
+  }
+
+  claim every number, level in survey.nest.levels {
+    (result[number] is :keep_for_skipped)
+      == (result[number] is not :keep and any id: FolderId {
+        survey.tree.is_within(id, level.root) and lacks_a_copy(survey, attempts, id, true)
       })
   }
 
   claim every number, advised in result {
-    advised is :keep
+    advised is :keep | :keep_for_skipped
       or (advised is :check_first) == is_doubtful(survey.tree, survey.nest.levels, number)
   }
 
@@ -93,12 +102,42 @@ pub fn advise(survey: Survey, attempts: [Attempt]) -> List<Advice> {
     }
   }
 
-  needed = survey.tree.folders_around(folders_with_unsaved_files(survey, attempts))
+  // Someone who won't miss the skipped files loses nothing else with a folder that's kept for them.
+  claim every number, level in survey.nest.levels {
+    every id: FolderId {
+      every file: File {
+        if result[number] is :keep_for_skipped
+            and survey.tree.is_within(id, level.root)
+            and survey.has_as(id, file, false) {
+          file is :compared(content)
+            and (was_rescued(attempts, content) or survey.level_has_as(0, file, false))
+        }
+      }
+    }
+  }
+
+  with_work = survey.tree.folders_around(folders_with_unsaved_work(survey, attempts))
+  with_skipped =
+    survey.tree.folders_around(folders_lacking_a_copy(survey, attempts, is_skipped: true).keys())
+  prove every outer: FolderId {
+    with_skipped.has(outer) == any id: FolderId {
+      survey.tree.is_within(id, outer) and lacks_a_copy(survey, attempts, id, true)
+    }
+  }
+
   var advice = List<Advice>()
   for number, level in survey.nest.levels {
+    invariant advice.size == number
+    invariant every done, advised in advice {
+      (advised is :keep_for_skipped)
+        == (advised is not :keep and with_skipped.has(survey.nest.levels[done].root))
+    }
+
     advice.push(
-      if number == 0 or needed.has(level.root) {
+      if number == 0 or with_work.has(level.root) {
         :keep
+      } else if with_skipped.has(level.root) {
+        :keep_for_skipped
       } else if survey.is_doubtful[number] {
         :check_first
       } else {
@@ -120,35 +159,47 @@ pub fn advise(survey: Survey, attempts: [Attempt]) -> List<Advice> {
   advice
 }
 
-fn folders_with_unsaved_files(survey: Survey, attempts: [Attempt]) -> List<FolderId> {
-  claim every id: FolderId { result.has(id) == has_unsaved_file(survey, attempts, id) }
+fn folders_with_unsaved_work(survey: Survey, attempts: [Attempt]) -> List<FolderId> {
+  claim every id: FolderId { result.has(id) == has_unsaved_work(survey, attempts, id) }
 
-  saved = saved_contents(survey, attempts)
-  skipped = survey.project_contents(is_skipped: true)
-  var found = Set<FolderId>()
-  for id: FolderId, folder in survey.tree.folders {
-    invariant every done: FolderId {
-      found.has(done) == (Int(done) < Int(id) and lacks_a_copy(survey, attempts, done))
-    }
-
-    is_all_saved = folder.files.all((name, file) => {
-      file is :compared(content)
-        and (saved.has(content) or (skipped.has(content) and survey.skips.takes(id, name)))
-    })
-
-    if not is_all_saved { found.add(id) }
-  }
+  var found = folders_lacking_a_copy(survey, attempts, is_skipped: false)
 
   // Such a file may have new bytes by now, so a twin that was rescued is no copy of it.
   for at, each in attempts {
     invariant every id: FolderId {
-      found.has(id) == (lacks_a_copy(survey, attempts, id) or has_unreadable(attempts[..at], id))
+      found.has(id)
+        == (lacks_a_copy(survey, attempts, id, false) or has_unreadable(attempts[..at], id))
     }
 
     if each.outcome is :unreadable(_) { found.add(each.work.folder) }
   }
 
   found.keys()
+}
+
+fn folders_lacking_a_copy(survey: Survey, attempts: [Attempt], is_skipped: Bool) -> Set<FolderId> {
+  claim every id: FolderId {
+    result.has(id) == lacks_a_copy(survey, attempts, id, is_skipped)
+  }
+
+  var saved = saved_contents(survey, attempts)
+  if is_skipped { saved.add_all(survey.project_contents(is_skipped: true)) }
+
+  var found = Set<FolderId>()
+  for id: FolderId, folder in survey.tree.folders {
+    invariant every done: FolderId {
+      found.has(done) == (Int(done) < Int(id) and lacks_a_copy(survey, attempts, done, is_skipped))
+    }
+
+    is_all_saved = folder.files.all((name, file) => {
+      survey.skips.takes(id, name) != is_skipped
+        or (file is :compared(content) and saved.has(content))
+    })
+
+    if not is_all_saved { found.add(id) }
+  }
+
+  found
 }
 
 fn saved_contents(survey: Survey, attempts: [Attempt]) -> Set<ContentId> {
