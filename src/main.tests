@@ -1155,3 +1155,26 @@ test "a copy whose name ends in a space can't be taken for the folder beside it"
     expect read_file("saved/level-1/my art  / red hull") == "red"
   })
 }
+
+test "a doubtful folder with a skipped cache doesn't read like a real backup" with scenarios {
+  backup = nested("backup/ship", ["a=a b=b c=c d=d", "a=a b=b c=c d=tin cache/x=cache/x"])
+  exact = nested("old", ["", "a=a b=b c=c d=d"])
+  doubtful = nested("ship", ["", "a=a b=b cache/y=cache/y"])
+  with_ship("{backup} {exact} {doubtful}", () => {
+    expected = """
+      Found 16 files in 7 folders, 3 deep.
+      The project holds 3 nested copies of itself: 1 redundant, 2 to keep.
+      Rescued 1 file.
+
+      Rescued
+        level-1/d
+
+      After the rescue
+        backup/ship  keep: only skipped files aren't rescued
+        old          safe to remove, with all that's inside
+        ship         keep: only skipped files aren't rescued, and it may be a folder in use
+
+      """
+    expect run_command("ship --skip cache --rescue saved") == CommandResult { stdout: expected }
+  })
+}
