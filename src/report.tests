@@ -346,9 +346,11 @@ fn Extra.is_left(self) -> Bool {
 
 test "a folder's advice says that only skipped files aren't rescued just when that's so" (
   extras: Extras,
+  is_ship_doubtful: Bool,
 ) {
   same = "a=1 b=2 c=3 d=4"
-  var words = nested("ship", [same, same, same]) + " " + nested("old", ["", same, same])
+  namesake: Str = if is_ship_doubtful { "a=1 b=2" } else { same }
+  var words = nested("ship", [same, namesake, namesake]) + " " + nested("old", ["", same, same])
   var denied = List<Text>(), fates = Map<Text, Fate>()
   for at, extra in extras {
     level = "{extra.nest()}/".repeat(if extra.is_deeper { 2 } else { 1 })
@@ -373,10 +375,15 @@ test "a folder's advice says that only skipped files aren't rescued just when th
   rows = rescue_report(survey, attempts).lines().map(line => line.words().list().join(" "))
   for route in ["ship", "old"] {
     left = extras.filter(extra => extra.nest() == route and extra.is_left())
+    is_in_doubt = route == "ship" and is_ship_doubtful
     advised: Str = if left.any(extra => not extra.is_skipped) {
       "keep: not all of it is rescued"
+    } else if left.is_empty() and is_in_doubt {
+      "check first: it may be a folder in use"
     } else if left.is_empty() {
       "safe to remove, with all that's inside"
+    } else if is_in_doubt {
+      "keep: only skipped files aren't rescued, and it may be a folder in use"
     } else {
       "keep: only skipped files aren't rescued"
     }
