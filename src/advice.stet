@@ -5,7 +5,7 @@ import ./rescue { Attempt }
 import ./survey { Survey, is_skipped_or_not }
 import ./tree { ContentId, File, FolderId }
 
-pub type Advice = keep | keep_for_skipped | check_first | safe
+pub type Advice = keep | keep_for_skipped(may_be_in_use: Bool) | check_first | safe
 
 spec fn was_rescued(attempts: [Attempt], content: ContentId) -> Bool {
   any each in attempts { each.outcome is :rescued and each.work.content == content }
@@ -71,15 +71,16 @@ pub fn advise(survey: Survey, attempts: [Attempt]) -> List<Advice> {
   }
 
   claim every number, level in survey.nest.levels {
-    (result[number] is :keep_for_skipped)
+    (result[number] is :keep_for_skipped(_))
       == (result[number] is not :keep and any id: FolderId {
         survey.tree.is_within(id, level.root) and lacks_a_copy(survey, attempts, id, true)
       })
   }
 
   claim every number, advised in result {
-    advised is :keep | :keep_for_skipped
-      or (advised is :check_first) == is_doubtful(survey.tree, survey.nest.levels, number)
+    advised is :keep
+      or (advised is :check_first | :keep_for_skipped(true))
+        == is_doubtful(survey.tree, survey.nest.levels, number)
   }
 
   // The harm: with all that's called safe removed at once, each file that went is still somewhere.
@@ -106,7 +107,7 @@ pub fn advise(survey: Survey, attempts: [Attempt]) -> List<Advice> {
   claim every number, level in survey.nest.levels {
     every id: FolderId {
       every file: File {
-        if result[number] is :keep_for_skipped
+        if result[number] is :keep_for_skipped(_)
             and survey.tree.is_within(id, level.root)
             and survey.has_as(id, file, false) {
           file is :compared(content)
@@ -129,7 +130,7 @@ pub fn advise(survey: Survey, attempts: [Attempt]) -> List<Advice> {
   for number, level in survey.nest.levels {
     invariant advice.size == number
     invariant every done, advised in advice {
-      (advised is :keep_for_skipped)
+      (advised is :keep_for_skipped(_))
         == (advised is not :keep and with_skipped.has(survey.nest.levels[done].root))
     }
 
@@ -137,7 +138,7 @@ pub fn advise(survey: Survey, attempts: [Attempt]) -> List<Advice> {
       if number == 0 or with_work.has(level.root) {
         :keep
       } else if with_skipped.has(level.root) {
-        :keep_for_skipped
+        :keep_for_skipped(survey.is_doubtful[number])
       } else if survey.is_doubtful[number] {
         :check_first
       } else {

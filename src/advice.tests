@@ -50,7 +50,7 @@ test "a skipped copy in level 0 doesn't cover work that wasn't rescued" {
 
 test "a skipped file keeps its folder, unless level 0 has a copy or a twin was rescued" {
   (text, advised) =
-    each(("1", Advice.safe), ("new", :safe), ("tin", :safe), ("old", :keep_for_skipped))
+    each(("1", Advice.safe), ("new", :safe), ("tin", :safe), ("old", :keep_for_skipped(false)))
   found = tree_of(nested("old", ["{ship} .git/index=new", "{ship} hull=tin .git/index={text}"]))
   expect advice_after(found, [:rescued], [".git"]) == [advised]
 }

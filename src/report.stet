@@ -138,10 +138,11 @@ fn advice_rows(survey: Survey, advised: [Advice]) -> List<List<Text>> {
 }
 
 table in_words(advised: Advice) -> Str {
-  :keep             => "keep: not all of it is rescued"
-  :keep_for_skipped => "keep: only skipped files aren't rescued"
-  :check_first      => "check first: it may be a folder in use"
-  :safe             => "safe to remove, with all that's inside"
+  :keep                    => "keep: not all of it is rescued"
+  :keep_for_skipped(false) => "keep: only skipped files aren't rescued"
+  :keep_for_skipped(true)  => "keep: only skipped files aren't rescued, and it may be a folder in use"
+  :check_first             => "check first: it may be a folder in use"
+  :safe                    => "safe to remove, with all that's inside"
 }
 
 fn work_beside_copies(survey: Survey) -> Text {
