@@ -370,3 +370,8 @@ test "the project's own folders still count against a copy" {
   same = "license=mit ignore=tmp"
   expect_no_copy(nested("src/lib", ["{same} src/a=1 src/b=2 src/c=3", "{same} src/x=4"]))
 }
+
+test "the folder around a backup isn't a copy just because another backup has the same name" {
+  words = nested("ship", [ship, ship]) + " " + nested("old/ship", ["", ship])
+  expect copies(words) == ["old/ship in 0", "ship in 0"]
+}
