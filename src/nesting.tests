@@ -260,7 +260,14 @@ test "a package with the project's license isn't a copy just because its name re
 }
 
 // Where a script puts each backup.
-type Filing = at_the_top | wrapped | namesake | in_a_folder | by_month | by_month_at_the_top
+type Filing =
+  | at_the_top
+  | wrapped
+  | namesake
+  | in_a_folder
+  | by_month
+  | by_month_at_the_top
+  | named_like_the_first
 
 fn Filing.route(self, day: Int) -> Text {
   match self {
@@ -270,6 +277,7 @@ fn Filing.route(self, day: Int) -> Text {
     :in_a_folder => "backup/{day}"
     :by_month => "backup/month{day / 2}/{day}"
     :by_month_at_the_top => "month{day / 2}/{day}"
+    :named_like_the_first => if day <= 1 { "{day}" } else { "archive-{day}/1" }
   }
 }
 
@@ -374,4 +382,12 @@ test "the project's own folders still count against a copy" {
 test "the folder around a backup isn't a copy just because another backup has the same name" {
   words = nested("ship", [ship, ship]) + " " + nested("old/ship", ["", ship])
   expect copies(words) == ["old/ship in 0", "ship in 0"]
+}
+
+test "a copy may share its files only in a folder that's laid out like the project, or holds one" {
+  library = "lib/init=1 lib/lib/init=2"
+  expect copies(nested("old/2026", [library, library])).has("old/2026 in 0")
+
+  parts = "{numbered_files("parts/bolt", 9)} parts/spare/hull=oak"
+  expect copies(nested("old", ["{ship} {parts}", parts])) == ["old in 0"]
 }
