@@ -43,6 +43,7 @@ The owner has settled these:
   - Nothing in the first folder of its route, such as backup/, counts against it. If it has new names or changed files in its own backup/, that's so only if the level's backup/ holds another backup too, and either a second file is identical, or NAME.log is beside it, or it lacks only folders there.
   - If more than half of the shared files are the same, it may also lack the level's other backups, the top's subfolders that hold them, and any file in the top that's named after one of those, as backup-1.log is.
   - For this, another backup is any copy or lookalike, or any folder that shares a file's path with the level, and half of its own names. Half of the level's names, without the top's other subfolders, will do if it shares two files' paths, or if its name or route repeats.
+- A folder whose only shared files are in the level's other backups, and which lacks most of the top's other names, isn't laid out like the level, unless it passed the first test with a name or a route that repeats. So a backup at ship doesn't make a copy of the old/ around old/ship.
 - A folder that's laid out like the level is a copy if a nonempty file is identical at the same path, if another copy has that proof at the same route, or if a copy is inside it.
 - A folder with another layout is a copy only in these cases:
   - Most names changed. It has a nonempty file that's identical at the same path, and either the same route led to the level around it, or the nest goes on below it. The nest goes on if one of the next two folders at that route has such a file in common with the one before.

@@ -1,17 +1,22 @@
 // Judges a folder again without the other backups around it. They're no part of the project, so a
 // copy isn't any less like the project for lacking them.
-import ./likeness { Overlap, overlap_of, shares_work }
+import ./likeness { Overlap, lookahead, overlap_of, shares_work }
 import ./tree { Folder, FolderId, Tree }
 
-// Where a level keeps the folders that have its layout, whether or not they're levels.
+// The outermost folders in a level that have its layout, whether or not they're levels.
 pub type Neighbors {
+  folders: Set<FolderId>,
   counts: Map<Text, Int>,  // how many of them each of its top's subfolders is or holds
   names: Set<Text>,        // those subfolders, and their logs
 }
 
-pub fn Neighbors.new(top: Folder, take counts: Map<Text, Int>) -> Neighbors {
+pub fn Neighbors.new(
+  top: Folder,
+  take folders: Set<FolderId>,
+  take counts: Map<Text, Int>,
+) -> Neighbors {
   names = with_logs(top, counts.keys())
-  Neighbors { counts, names }
+  Neighbors { folders, counts, names }
 }
 
 // Adds each file in `top` that's named after one of these folders, as backup-1.log is.
@@ -71,4 +76,37 @@ fn Neighbors.is_in_backup_folder(
   is_one_of_several = @counts.get(route[0]) is some(count) and count > 1
   has_log = tree.folders[tree.parent_of(inner)].files.has("{tree.folders[inner].name}.log")
   is_one_of_several and (overlap.identical_files > 1 or has_log or way.outer_only_files == 0)
+}
+
+// Whether `inner` is like the level `outer` only by these, as old/ is if there are backups at both
+// ship and old/ship. It lacks most of the top's other names, and shares no other file's path.
+pub fn Neighbors.are_its_only_likeness(self, tree: Tree, outer: FolderId, inner: FolderId) -> Bool {
+  (top, folder) = (tree.folders[outer], tree.folders[inner])
+  shared_names = (folder.files.keys() + folder.subfolders.keys()).count(
+    name => not @names.has(name) and (top.files.has(name) or top.subfolders.has(name))
+  )
+
+  2 * shared_names < top.files.size + top.subfolders.size - @names.size
+    and not folder.files.any((name, _) => top.files.has(name) and not @names.has(name))
+    and not subfolders_share_a_file(tree, top, folder, @folders, lookahead)
+}
+
+// Whether the two have a file at the same path, 1 to `depth` folders down and outside `left_out`.
+fn subfolders_share_a_file(
+  tree: Tree,
+  above: Folder,
+  below: Folder,
+  left_out: Set<FolderId>,
+  depth: Int,
+) -> Bool {
+  if depth <= 0 { return false }
+  for name, subfolder in below.subfolders {
+    twin = above.subfolders.get(name) else continue
+    if left_out.has(twin) { continue }
+    (outer, inner) = (tree.folders[twin], tree.folders[subfolder])
+    if inner.files.any((file, _) => outer.files.has(file)) { return true }
+    if subfolders_share_a_file(tree, outer, inner, left_out, depth - 1) { return true }
+  }
+
+  false
 }

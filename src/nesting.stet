@@ -227,12 +227,11 @@ fn candidates_in(tree: Tree, ends: Ends, candidates: [Candidate], outer: Size) -
     spec last = id
 
     var likeness = compare(tree, ends, edit inventory, id, route, around)
-    if likeness is :shares_a_file {
+    if likeness is :shares_a_file
+        or (likeness is :same_bytes and stands_alone(tree, around, root, id, route)) {
       if beside is none { beside = find_neighbors(tree, ends, root, around) }
-      if beside is some(others)
-          and others.hide_a_copy(tree, root, id, route, name_repeats(tree, root, id, route)) {
-        likeness = :same_bytes
-      }
+      others = beside else panic("they were just found")
+      likeness = compare_again(tree, others, root, id, route, likeness)
     }
 
     if likeness is :unlike | :shares_a_file {
@@ -255,7 +254,8 @@ fn find_neighbors(tree: Tree, ends: Ends, root: FolderId, around: FolderId) -> N
   // Until they're known, any of the subfolders may be a backup.
   top = tree.folders[root]
   possible = neighbors.with_logs(top, top.subfolders.keys())
-  var counts = Map<Text, Int>(), route = List<Str>(), at = Int(root) + 1
+  var counts = Map<Text, Int>(), folders = Set<FolderId>()
+  var route = List<Str>(), at = Int(root) + 1
   var inventory = Inventory.new(root)
   while at < ends[root] {
     invariant inventory.is_of(tree) and inventory.outer == root and Int(root) < at
@@ -267,13 +267,14 @@ fn find_neighbors(tree: Tree, ends: Ends, root: FolderId, around: FolderId) -> N
     if neighbors.has_layout(overlap, name_repeats(tree, root, id, route))
         or compare(tree, ends, edit inventory, id, route, around) is not :unlike | :shares_a_file {
       counts.increment(route[0])
+      folders.add(id)
       at = ends[id]
     } else {
       at += 1
     }
   }
 
-  Neighbors.new(top, counts)
+  Neighbors.new(top, folders, counts)
 }
 
 // A folder that only `shares_a_file` has an identical one at the same path, but too little else.
@@ -320,6 +321,39 @@ fn compare(
   if is_namesake(tree, outer, inner) and goes_on { return :leads_to_copies }
 
   if overlap.identical_files > 0 { :shares_a_file } else { :unlike }
+}
+
+// The other backups in `outer` may hide a copy, or make the folder around one look like a copy.
+fn compare_again(
+  tree: Tree,
+  others: Neighbors,
+  outer: FolderId,
+  inner: FolderId,
+  route: [Str],
+  at_first: Likeness,
+) -> Likeness {
+  claim if outer < inner and result is :same_bytes {
+    at_first is :same_bytes or shares_work(tree, outer, inner)
+  }
+
+  is_copy = at_first is :same_bytes
+    or others.hide_a_copy(tree, outer, inner, route, name_repeats(tree, outer, inner, route))
+  if is_copy and not others.are_its_only_likeness(tree, outer, inner) {
+    :same_bytes
+  } else {
+    :shares_a_file
+  }
+}
+
+// Whether only its layout speaks for `inner`, since neither its name nor its route repeats.
+fn stands_alone(
+  tree: Tree,
+  around: FolderId,
+  outer: FolderId,
+  inner: FolderId,
+  route: [Str],
+) -> Bool {
+  not name_repeats(tree, outer, inner, route) and next_at(tree, around, route) != outer
 }
 
 fn is_namesake(tree: Tree, outer: FolderId, inner: FolderId) -> Bool {
