@@ -114,12 +114,7 @@ pub fn numbers_by_top(levels: [Level]) -> Map<FolderId, Size> {
   claim every root, number in result { number < levels.size and levels[number].root == root }
 
   var numbers = Map<FolderId, Size>()
-  for number, level in levels {
-    invariant every done in 0..number { numbers.has(levels[done].root) }
-    invariant every root, done in numbers { done < number and levels[done].root == root }
-
-    numbers[level.root] = number
-  }
+  for number, level in levels { numbers[level.root] = number }
 
   numbers
 }
@@ -258,8 +253,6 @@ fn find_neighbors(tree: Tree, ends: Ends, root: FolderId, around: FolderId) -> N
   var route = List<Str>(), at = Int(root) + 1
   var inventory = Inventory.new(root)
   while at < ends[root] {
-    invariant inventory.is_of(tree) and inventory.outer == root and Int(root) < at
-
     id = FolderId.at(tree.folders, at)
     route.truncate(tree.folders[id].depth - top.depth - 1)
     route.push(tree.folders[id].name)

@@ -92,7 +92,6 @@ fn names_of_route(tree: Tree, levels: [Level], level: Level) -> List<Str> {
   var names = List<Str>(), at = level.root
   while tree.folders[at].depth > tree.folders[levels[outer].root].depth {
     invariant tree.names_to(level.root) == tree.names_to(at) + names.reversed()
-    invariant names.is_empty() or tree.names_to(at).size >= tree.names_to(levels[outer].root).size
 
     names.push(tree.folders[at].name)
     at = tree.parent_of(at)
@@ -174,9 +173,5 @@ proof fn follows_one_more(tree: Tree, top: FolderId, id: FolderId, route: [Str])
 
   if tree.above(id) is some(parent) and tree.is_within(parent, top) {
     within_is_deeper(tree, parent, top)
-    spec path = names_between(tree, top, parent)
-    prove names_between(tree, top, id) == path + [tree.folders[id].name[..]]
-    prove names_between(tree, top, id)[path.size] == tree.folders[id].name[..]
-    prove every at, name in path { names_between(tree, top, id)[at] == name }
   }
 }

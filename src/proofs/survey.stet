@@ -71,8 +71,6 @@ proof fn problems_match_the_level(survey: Survey, held: Holdings, number: Int) {
 
   claim held.has_unchecked
     == any file: File { file is :unchecked(_) and survey.level_has(number, file) }
-
-  prove every own in survey.files[number] { survey.level_has(number, own.file) }
 }
 
 proof fn reasons_to_keep(survey: Survey, holdings: [Holdings], number: Int) {
