@@ -1178,3 +1178,71 @@ test "a doubtful folder with a skipped cache doesn't read like a real backup" wi
     expect run_command("ship --skip cache --rescue saved") == CommandResult { stdout: expected }
   })
 }
+
+test "a backup at old/ship is found beside one at ship, though old/ has notes" with scenarios {
+  same = "crew=crew logo=logo"
+  namesake = nested("ship", ["{same} hull=steel old/notes=notes", "{same} hull=tin"])
+  in_old = nested("old/ship", ["", "{same} hull=oak"])
+  with_ship("{namesake} {in_old}", () => {
+    expected = """
+      Found 10 files in 4 folders, 2 deep.
+      The project holds 2 nested copies of itself: 0 redundant, 2 to keep.
+      Rescued 2 files.
+
+      Rescued
+        level-1/hull
+        level-2/hull
+
+      After the rescue
+        old/ship  safe to remove, with all that's inside
+        ship      safe to remove, with all that's inside
+
+      Beside the copies, but not in one, so keep it
+        level 0  old/notes
+
+      """
+    expect run_command("ship --rescue saved") == CommandResult { stdout: expected }
+  })
+}
+
+test "backups side by side are numbered by their names, so 10 comes before 9" with scenarios {
+  same = "crew=crew logo=logo"
+  var words = "{same} hull=steel"
+  for (day, hull) in [(8, "tin"), (9, "tin"), (10, "iron")] {
+    words += " " + nested("backup-{day}", ["", "{same} hull={hull}"])
+  }
+
+  with_ship(words, () => {
+    text = run_command("ship").stdout
+    expect rows_under(text, "Nesting") == [
+      "level 0 the project itself",
+      "level 1 backup-10 in the level before",
+      "level 2 backup-8 in level 0",
+      "level 3 backup-9 in level 0",
+    ]
+    expect rows_under(text, "Work with no copy higher up")
+      == ["level 0 only here hull", "level 1 only here hull", "level 2 also lower down hull"]
+  })
+}
+
+test "empty files count toward the half of a backup that has to be unchanged" with scenarios {
+  same = "crew=crew init= todo="
+  backups = List.filled_by(7, at => nested("backup-{at + 1}", ["", "{same} hull=tin logo=star"]))
+  with_ship("{same} hull=steel logo=comet {backups.join(" ")}", () => {
+    text = run_command("ship --rescue saved").stdout
+    expect rows_under(text, "Rescued") == ["level-1/hull", "level-1/logo"]
+    expect rows_under(text, "After the rescue")
+      == List.filled_by(7, at => "backup-{at + 1} safe to remove, with all that's inside")
+  })
+}
+
+test "paths are sorted as they're printed, and not by their own bytes" with scenarios {
+  with_ship(nested("backup/ship", ["crew=crew logo=logo", "crew=crew logo=logo"]), () => {
+    for at, name in ["a\tb", `a\b`, "a\u{a0}", "aZ"] {
+      write_file("ship/backup/ship/{name}", "{at + 1}")
+    }
+
+    expect rows_under(run_command("ship --rescue saved").stdout, "Rescued")
+      == ["level-1/aZ", `level-1/a\\b`, `level-1/a\x09b`, `level-1/a\xc2\xa0`]
+  })
+}
