@@ -1,5 +1,6 @@
 // Finds the levels: the project, and each copy of it that's somewhere inside.
-import ./likeness { Inventory, lookahead, overlap_of, shares_work }
+import ./inventory { Inventory }
+import ./likeness { lookahead, overlap_of, shares_work }
 import ./neighbors { Neighbors }
 import ./tree { Ends, FolderId, Tree, names_go_through }
 
