@@ -14,7 +14,13 @@ data Fingerprint { size: Int, hash: u64 }
 // `latest_depth` is the depth of the last one that was found with it.
 type Original { folder: FolderId, name: Text, stamp: Stamp, content: ContentId, latest_depth: Size }
 
-pub type Purpose = survey | rescue
+// What the tree is read for. A rescue reads its files again, so it keeps each file's stamp, to tell
+// then whether the file has changed. That also lets its originals keep up with the descent, as
+// `Original.keep_up` explains.
+pub table Purpose | keeps_stamps: Bool | keeps_up: Bool {
+  survey          | false              | false
+  rescue          | true               | true
+}
 
 type Comparison = same | different | original_lost(FsError)
 
@@ -54,14 +60,14 @@ pub fn Catalog.identify_file(
   }
 
   file = handles.in_folder(tree, folder, open => disk.open_file(open, name))
-  if @purpose is :rescue { tree.put_stamp(folder, name, file.stamp) }
+  if @purpose.keeps_stamps { tree.put_stamp(folder, name, file.stamp) }
 
   depth = tree.folders[folder].depth
   edit candidates = @originals.get_or_insert(fingerprint_of(file, edit @buffers.file), [])
   for at in reverse 0..candidates.size {
     match compare(file, candidates[at], tree, edit handles, edit @buffers) {
       :same => {
-        if @purpose is :rescue { candidates[at].keep_up(tree, folder, name, file.stamp) }
+        if @purpose.keeps_up { candidates[at].keep_up(tree, folder, name, file.stamp) }
         return candidates[at].content
       }
       :different => {}

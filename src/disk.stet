@@ -1,4 +1,5 @@
-// The system calls of the survey. Each starts from an open folder, and none follows a link.
+// The system calls that read folders and files, for a survey and for a rescue. Each starts from an
+// open folder, and none follows a link.
 //
 // These use the ports and not `io.Folder`, which copies its whole path into all that it opens.
 import system { Disk, FileKind, FileTime, FsError, OpenFile }

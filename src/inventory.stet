@@ -1,5 +1,5 @@
 // Finds out whether a folder shares a file's bytes with the level around it, at any path.
-import ./likeness { has_bytes, has_work, overlap_of, shares_work }
+import ./likeness { is_nonempty_file, has_nonempty_file, overlap_of, shares_content }
 import ./tree { ContentId, Ends, FolderId, Tree }
 
 // The first and the last folder that have some content. The folders within any one are a run, so
@@ -20,9 +20,9 @@ pub fn Inventory.new(outer: FolderId) -> Inventory { Inventory { outer, unvisite
 // Whether all that it lists is really below `outer` in this tree.
 pub spec fn Inventory.is_of(self, tree: Tree) -> Bool {
   (every id in @unvisited { tree.is_within(id, @outer) }) and every content, span in @spans {
-    has_work(tree, span.first, content)
+    has_nonempty_file(tree, span.first, content)
       and tree.is_within(span.first, @outer)
-      and has_work(tree, span.last, content)
+      and has_nonempty_file(tree, span.last, content)
       and tree.is_within(span.last, @outer)
   }
 }
@@ -38,7 +38,7 @@ pub fn Inventory.shares_bytes_with(
   proved require @is_of(tree), tree.has_ends(ends)
 
   claim @is_of(tree) and @outer == old @outer
-  claim if result { shares_work(tree, @outer, inner) }
+  claim if result { shares_content(tree, @outer, inner) }
 
   var inside = Inventory.new(inner)
   inside.visit_all_but(tree, innermost)
@@ -80,8 +80,8 @@ fn Inventory.visit(edit self, tree: Tree, id: FolderId) {
   for _, file in tree.folders[id].files {
     invariant @is_of(tree) and @outer == old @outer
 
-    if file is :compared(content) and has_bytes(tree, content) {
-      prove has_work(tree, id, content)
+    if file is :compared(content) and is_nonempty_file(tree, content) {
+      prove has_nonempty_file(tree, id, content)
       edit span = @spans.get_or_insert(content, Span { first: id, last: id })
       span = Span { first: min(span.first, id), last: max(span.last, id) }
     }

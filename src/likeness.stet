@@ -26,7 +26,7 @@ pub data Mismatch {
 }
 
 // Whether this folder itself has a regular file with that content, and the file isn't empty.
-pub spec fn has_work(tree: Tree, id: FolderId, content: ContentId) -> Bool {
+pub spec fn has_nonempty_file(tree: Tree, id: FolderId, content: ContentId) -> Bool {
   tree.has(id, :compared(content))
     and tree.contents.get(Int(content)) is some(:bytes(size))
     and size > 0
@@ -37,12 +37,12 @@ spec fn is_between(tree: Tree, id: FolderId, outer: FolderId, inner: FolderId) -
 }
 
 // Whether a file within `inner` has the same bytes as one in the rest of `outer`.
-pub spec fn shares_work(tree: Tree, outer: FolderId, inner: FolderId) -> Bool {
+pub spec fn shares_content(tree: Tree, outer: FolderId, inner: FolderId) -> Bool {
   any above: FolderId {
     any below: FolderId {
       any content: ContentId {
-        has_work(tree, above, content)
-          and has_work(tree, below, content)
+        has_nonempty_file(tree, above, content)
+          and has_nonempty_file(tree, below, content)
           and is_between(tree, above, outer, inner)
           and tree.is_within(below, inner)
       }
@@ -59,14 +59,17 @@ pub fn overlap_of(
   route: [Str],
   backups: Set<Text> = Set(),
 ) -> Overlap {
-  claim if outer < inner and result.identical_files > 0 { shares_work(tree, outer, inner) }
+  claim if outer < inner and result.identical_files > 0 { shares_content(tree, outer, inner) }
 
   // Each pair of folders comes with the rest of the route, which is empty once it has been left,
   // and with the first name of its path.
   var overlap = Overlap {}
   var pairs: List<(FolderId, FolderId, [Str], Str?)> = [(outer, inner, route, none)]
   while pairs.pop() is some((above_id, below_id, rest, branch)) {
-    invariant if outer < inner and overlap.identical_files > 0 { shares_work(tree, outer, inner) }
+    invariant if outer < inner and overlap.identical_files > 0 {
+      shares_content(tree, outer, inner)
+    }
+
     invariant every pair in pairs {
       if outer < inner {
         is_between(tree, pair.0, outer, inner) and tree.is_within(pair.1, inner)
@@ -79,8 +82,9 @@ pub fn overlap_of(
       twin = above.files.get(name) else continue
       shared_files += 1
       if file is :compared(content) and twin == file {
-        if has_bytes(tree, content) {
-          prove has_work(tree, above_id, content) and has_work(tree, below_id, content)
+        if is_nonempty_file(tree, content) {
+          prove has_nonempty_file(tree, above_id, content)
+            and has_nonempty_file(tree, below_id, content)
           overlap.identical_files += 1
         }
       } else {
@@ -161,20 +165,20 @@ pub fn Overlap.excusing_the_way(self) -> Overlap {
   }
 }
 
-// Where the folder's name repeats, a copy may be cut short or be from a much smaller project.
-// Where it doesn't, the likeness has to be close, or a library with the same license would pass.
-pub fn Overlap.looks_like_copy(self, name_repeats: Bool) -> Bool {
+// Where the name or the route repeats, a copy may be cut short or be from a much smaller project.
+// Where neither does, the likeness has to be close, or a library with the same license would pass.
+pub fn Overlap.looks_like_copy(self, repeats: Bool) -> Bool {
   // Folder names alone are never enough.
   claim if result { @shared_files > 0 }
 
   if @shared_files <= 0 { return false }
-  if name_repeats { return 2 * @shared_names >= min(@outer_names, @inner_names) }
+  if repeats { return 2 * @shared_names >= min(@outer_names, @inner_names) }
   2 * @shared_names > max(@outer_names, @inner_names)
     and @identical_files > 0
     and 2 * @identical_files >= @changed_files
 }
 
 // Empty files are all alike, and so are many links, so neither shows that anything was copied.
-pub fn has_bytes(tree: Tree, content: ContentId) -> Bool {
+pub fn is_nonempty_file(tree: Tree, content: ContentId) -> Bool {
   tree.contents[content] is :bytes(size) and size > 0
 }

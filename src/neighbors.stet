@@ -1,6 +1,6 @@
 // Judges a folder again without the other backups around it. They're no part of the project, so a
 // copy isn't any less like the project for lacking them.
-import ./likeness { Overlap, lookahead, overlap_of, shares_work }
+import ./likeness { Overlap, lookahead, overlap_of, shares_content }
 import ./tree { Folder, FolderId, Tree }
 
 // The outermost folders in a level that have its layout, whether or not they're levels.
@@ -29,12 +29,12 @@ pub fn with_logs(top: Folder, folders: [Text]) -> Set<Text> {
 
 // This goes by names alone, so that it covers old backups too. A single file, such as a license,
 // may be half of a small project's names, so then it has to be half of the folder's own.
-pub fn has_layout(overlap: Overlap, name_repeats: Bool) -> Bool {
+pub fn has_layout(overlap: Overlap, repeats: Bool) -> Bool {
   outer_names = overlap.outer_names - overlap.on_the_way.outer_only
   inner_names = overlap.inner_names - overlap.on_the_way.inner_only
   if overlap.shared_files <= 0 { return false }
   if 2 * overlap.shared_names >= inner_names { return true }
-  (name_repeats or overlap.shared_files > 1) and 2 * overlap.shared_names >= outer_names
+  (repeats or overlap.shared_files > 1) and 2 * overlap.shared_names >= outer_names
 }
 
 // Whether `inner`, which is at `route` in the level `outer`, looks like a copy but for these.
@@ -44,21 +44,19 @@ pub fn Neighbors.hide_a_copy(
   outer: FolderId,
   inner: FolderId,
   route: [Str],
-  name_repeats: Bool,
+  repeats: Bool,
 ) -> Bool {
-  claim if outer < inner and result { shares_work(tree, outer, inner) }
+  claim if outer < inner and result { shares_content(tree, outer, inner) }
 
   overlap = overlap_of(tree, outer, inner, route)
   if overlap.identical_files <= 0 { return false }
   is_in_backup_folder = @is_in_backup_folder(tree, inner, route, overlap)
-  if is_in_backup_folder and overlap.excusing_the_way().looks_like_copy(name_repeats) {
-    return true
-  }
+  if is_in_backup_folder and overlap.excusing_the_way().looks_like_copy(repeats) { return true }
 
   // Packages side by side have one layout too, so here most of the shared files must be the same.
   var alone = overlap_of(tree, outer, inner, route, @names)
   if is_in_backup_folder { alone = alone.excusing_the_way() }
-  2 * alone.changed_files < alone.shared_files and alone.looks_like_copy(name_repeats)
+  2 * alone.changed_files < alone.shared_files and alone.looks_like_copy(repeats)
 }
 
 // Whether the route's first folder is one for backups. If `inner` has something of its own in a

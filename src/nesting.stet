@@ -1,6 +1,6 @@
 // Finds the levels: the project, and each copy of it that's somewhere inside.
 import ./inventory { Inventory }
-import ./likeness { lookahead, overlap_of, shares_work }
+import ./likeness { lookahead, overlap_of, shares_content }
 import ./neighbors { Neighbors }
 import ./tree { Ends, FolderId, Tree, names_go_through }
 
@@ -59,7 +59,7 @@ spec fn is_backup_route(tree: Tree, levels: [Level], route: Str) -> Bool {
     level.route == route
       and level.outer is some(outer)
       and outer < levels.size
-      and shares_work(tree, levels[outer].root, level.root)
+      and shares_content(tree, levels[outer].root, level.root)
   }
 }
 
@@ -79,17 +79,17 @@ pub fn find_levels(tree: Tree) -> Nest {
   }
 
   candidates = find_candidates(tree)
-  is_proven = find_proven(candidates)
+  is_copy = find_copies(candidates)
   prove every at, each in candidates {
-    if is_proven[at] { is_proven[each.outer] }
+    if is_copy[at] { is_copy[each.outer] }
   }
 
   var nest = Nest { levels: [Level { root: tree.top(), outer: none, route: "" }], lookalikes: [] }
   var numbers = Map<Size, Size>.of_pairs([(0, 0)])
   for at in 1..candidates.size {
-    invariant is_numbering(candidates, is_proven, numbers, nest.levels)
+    invariant is_numbering(candidates, is_copy, numbers, nest.levels)
     invariant every done in 1..at {
-      if is_proven[done] { numbers.has(done) }
+      if is_copy[done] { numbers.has(done) }
     }
 
     invariant every done, _ in numbers { done < at }
@@ -97,7 +97,7 @@ pub fn find_levels(tree: Tree) -> Nest {
     candidate = candidates[at]
     outer = numbers.get(candidate.outer) else continue  // It's inside a lookalike.
     level = Level { root: candidate.root, outer, route: candidate.route }
-    if is_proven[at] {
+    if is_copy[at] {
       numbers[at] = nest.levels.size
       nest.levels.push(level)
     } else {
@@ -105,8 +105,8 @@ pub fn find_levels(tree: Tree) -> Nest {
     }
   }
 
-  proof levels_keep_their_places(tree, candidates, is_proven, numbers, nest.levels)
-  proof levels_keep_their_evidence(tree, candidates, is_proven, numbers, nest.levels)
+  proof levels_keep_their_places(tree, candidates, is_copy, numbers, nest.levels)
+  proof levels_keep_their_evidence(tree, candidates, is_copy, numbers, nest.levels)
   nest
 }
 
@@ -149,7 +149,7 @@ spec fn are_in_place(tree: Tree, candidates: [Candidate]) -> Bool {
 spec fn share_as_marked(tree: Tree, candidates: [Candidate]) -> Bool {
   every at, each in candidates {
     if each.shares_bytes {
-      each.outer < at and shares_work(tree, candidates[each.outer].root, each.root)
+      each.outer < at and shares_content(tree, candidates[each.outer].root, each.root)
     }
   }
 }
@@ -184,7 +184,7 @@ spec fn are_found_in(tree: Tree, root: FolderId, outer: Size, found: [Candidate]
       and root < each.root
       and tree.is_within(each.root, root)
       and is_route(tree, each.route, root, each.root)
-      and (not each.shares_bytes or shares_work(tree, root, each.root))
+      and (not each.shares_bytes or shares_content(tree, root, each.root))
       and every earlier in 0..at {
         found[earlier].root < each.root and not tree.is_within(each.root, found[earlier].root)
       }
@@ -258,7 +258,7 @@ fn find_neighbors(tree: Tree, ends: Ends, root: FolderId, around: FolderId) -> N
     route.truncate(tree.folders[id].depth - top.depth - 1)
     route.push(tree.folders[id].name)
     overlap = overlap_of(tree, root, id, route, possible)
-    if neighbors.has_layout(overlap, name_repeats(tree, root, id, route))
+    if neighbors.has_layout(overlap, name_or_route_repeats(tree, root, id, route))
         or compare(tree, ends, edit inventory, id, route, around) is not :unlike | :shares_a_file {
       counts.increment(route[0])
       folders.add(id)
@@ -286,12 +286,12 @@ fn compare(
   proved require inventory.outer < inner, inventory.is_of(tree), tree.has_ends(ends)
 
   claim inventory.is_of(tree) and inventory.outer == (old inventory).outer
-  claim if result is :same_bytes { shares_work(tree, inventory.outer, inner) }
+  claim if result is :same_bytes { shares_content(tree, inventory.outer, inner) }
 
   outer = inventory.outer
   next = next_at(tree, inner, route)
   overlap = overlap_of(tree, outer, inner, route)
-  if overlap.looks_like_copy(name_repeats(tree, outer, inner, route)) {
+  if overlap.looks_like_copy(name_or_route_repeats(tree, outer, inner, route)) {
     return if overlap.identical_files > 0 { :same_bytes } else { :same_layout }
   }
 
@@ -327,11 +327,17 @@ fn compare_again(
   at_first: Likeness,
 ) -> Likeness {
   claim if outer < inner and result is :same_bytes {
-    at_first is :same_bytes or shares_work(tree, outer, inner)
+    at_first is :same_bytes or shares_content(tree, outer, inner)
   }
 
   is_copy = at_first is :same_bytes
-    or others.hide_a_copy(tree, outer, inner, route, name_repeats(tree, outer, inner, route))
+    or others.hide_a_copy(
+      tree,
+      outer,
+      inner,
+      route,
+      name_or_route_repeats(tree, outer, inner, route),
+    )
   if is_copy and not others.are_its_only_likeness(tree, outer, inner) {
     :same_bytes
   } else {
@@ -347,7 +353,7 @@ fn stands_alone(
   inner: FolderId,
   route: [Str],
 ) -> Bool {
-  not name_repeats(tree, outer, inner, route) and next_at(tree, around, route) != outer
+  not name_or_route_repeats(tree, outer, inner, route) and next_at(tree, around, route) != outer
 }
 
 fn is_namesake(tree: Tree, outer: FolderId, inner: FolderId) -> Bool {
@@ -355,7 +361,7 @@ fn is_namesake(tree: Tree, outer: FolderId, inner: FolderId) -> Bool {
 }
 
 // Whether `inner` has the name of `outer`, or has a folder at the same route inside it.
-fn name_repeats(tree: Tree, outer: FolderId, inner: FolderId, route: [Str]) -> Bool {
+fn name_or_route_repeats(tree: Tree, outer: FolderId, inner: FolderId, route: [Str]) -> Bool {
   is_namesake(tree, outer, inner) or next_at(tree, inner, route) is not none
 }
 
@@ -369,40 +375,37 @@ fn is_copied_at(tree: Tree, id: FolderId, route: [Str]) -> Bool {
   next_at(tree, id, route) is some(next) and overlap_of(tree, id, next, route).identical_files > 0
 }
 
-spec fn has_proven_route(candidates: [Candidate], candidate: Candidate) -> Bool {
+spec fn has_bytes_at_its_route(candidates: [Candidate], candidate: Candidate) -> Bool {
   any each in candidates { each.shares_bytes and each.route == candidate.route }
 }
 
 // Says which candidates are copies. One that shares bytes with its outer is. So is any other at
 // the same route, since every file may have been edited between two backups, and so is one that
 // has a copy inside it.
-fn find_proven(candidates: [Candidate]) -> List<Bool> {
+fn find_copies(candidates: [Candidate]) -> List<Bool> {
   proved require every at, each in candidates { each.outer <= at }
 
   claim result.size == candidates.size
   claim every at, candidate in candidates {
     result[at]
-      == (has_proven_route(candidates, candidate)
+      == (has_bytes_at_its_route(candidates, candidate)
         or any inner in at + 1..candidates.size { candidates[inner].outer == at and result[inner] })
   }
 
-  // With no identical bytes anywhere, nothing is a copy, whatever the names are.
-  claim if every each in candidates { not each.shares_bytes } { not result.has(true) }
-
   routes = Set.of(candidates.filter(each => each.shares_bytes).map(each => each.route))
-  var is_proven = candidates.map(each => routes.has(each.route))
+  var is_copy = candidates.map(each => routes.has(each.route))
   for at, candidate in reverse candidates {
-    invariant is_proven.size == candidates.size
+    invariant is_copy.size == candidates.size
     invariant every number, each in candidates {
-      is_proven[number]
-        == (has_proven_route(candidates, each)
+      is_copy[number]
+        == (has_bytes_at_its_route(candidates, each)
           or any inner in max(number + 1, at)..candidates.size {
-            candidates[inner].outer == number and is_proven[inner]
+            candidates[inner].outer == number and is_copy[inner]
           })
     }
 
-    if is_proven[at] { is_proven[candidate.outer] = true }
+    if is_copy[at] { is_copy[candidate.outer] = true }
   }
 
-  is_proven
+  is_copy
 }

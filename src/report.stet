@@ -117,12 +117,12 @@ fn verdict_cells(survey: Survey, homes: Map<ContentId, Home>, number: Size) -> L
       "keep",
       "not all of it could be compared",
     ]
-    :kept if has_work(survey, homes, number) => ["keep", "has work that's nowhere higher up"]
+    :kept if has_unique_work(survey, homes, number) => ["keep", "has work that's nowhere higher up"]
     :kept => ["keep", "has skipped files that are nowhere higher up"]
   }
 }
 
-fn has_work(survey: Survey, homes: Map<ContentId, Home>, number: Size) -> Bool {
+fn has_unique_work(survey: Survey, homes: Map<ContentId, Home>, number: Size) -> Bool {
   survey.files[number].any(
     own => own.work() is some(content) and homes[content].place.level == number
   )

@@ -201,7 +201,7 @@ pub fn Survey.of(take tree: Tree, skipped_names: Set<Text> = Set()) -> Survey {
     if verdict is :kept and number > 0 { result.is_needed(number) }
   }
 
-  // No kept level is anywhere inside a folder that's safe to remove.
+  // No kept level is anywhere inside a level that's removable, whether or not that's doubtful.
   claim every outer, around in result.nest.levels {
     every inner, level in result.nest.levels {
       if result.is_removable[outer] and tree.is_within(level.root, around.root) {

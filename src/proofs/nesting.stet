@@ -25,14 +25,14 @@ proof fn search_keeps_places(
   claim are_unsearched(tree, candidates + found, outer + 1)
 }
 
-// Whether `numbers` pairs the levels off with the top and some of the proven candidates.
+// Whether `numbers` pairs the levels off with the top and some of the candidates that are copies.
 spec fn is_numbering(
   candidates: [Candidate],
-  is_proven: [Bool],
+  is_copy: [Bool],
   numbers: Map<Size, Size>,
   levels: [Level],
 ) -> Bool {
-  is_proven.size == candidates.size
+  is_copy.size == candidates.size
     and numbers.get(0) == 0
     and levels.size > 0
     and levels[0].outer is none
@@ -41,7 +41,7 @@ spec fn is_numbering(
     })
     and (every at, number in numbers {
       if at > 0 {
-        is_proven[at]
+        is_copy[at]
           and levels[number].route == candidates[at].route
           and numbers.get(candidates[at].outer) is some(outer)
           and outer < number
@@ -56,11 +56,11 @@ spec fn is_numbering(
 proof fn levels_keep_their_places(
   tree: Tree,
   candidates: [Candidate],
-  is_proven: [Bool],
+  is_copy: [Bool],
   numbers: Map<Size, Size>,
   levels: [Level],
 ) {
-  require are_in_place(tree, candidates), is_numbering(candidates, is_proven, numbers, levels)
+  require are_in_place(tree, candidates), is_numbering(candidates, is_copy, numbers, levels)
 
   claim is_nest_of(tree, levels)
   claim every level in levels {
@@ -71,19 +71,19 @@ proof fn levels_keep_their_places(
 proof fn levels_keep_their_evidence(
   tree: Tree,
   candidates: [Candidate],
-  is_proven: [Bool],
+  is_copy: [Bool],
   numbers: Map<Size, Size>,
   levels: [Level],
 ) {
-  require share_as_marked(tree, candidates), is_numbering(candidates, is_proven, numbers, levels)
+  require share_as_marked(tree, candidates), is_numbering(candidates, is_copy, numbers, levels)
   require every at in 1..candidates.size {
-    if is_proven[at] { numbers.has(at) }
+    if is_copy[at] { numbers.has(at) }
   }
 
   require every at, candidate in candidates {
-    is_proven[at]
-      == (has_proven_route(candidates, candidate) or any inner in at + 1..candidates.size {
-        candidates[inner].outer == at and is_proven[inner]
+    is_copy[at]
+      == (has_bytes_at_its_route(candidates, candidate) or any inner in at + 1..candidates.size {
+        candidates[inner].outer == at and is_copy[inner]
       })
   }
 
