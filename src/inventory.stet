@@ -1,5 +1,5 @@
 // Finds out whether a folder shares a file's bytes with the level around it, at any path.
-import ./likeness { is_nonempty_file, has_nonempty_file, overlap_of, shares_content }
+import ./overlap { is_nonempty_file, has_nonempty_file, overlap_of, shares_content }
 import ./tree { ContentId, Ends, FolderId, Tree }
 
 // The first and the last folder that have some content. The folders within any one are a run, so
@@ -89,6 +89,6 @@ fn Inventory.visit(edit self, tree: Tree, id: FolderId) {
 }
 
 fn may_be_backup(tree: Tree, outer: FolderId, id: FolderId) -> Bool {
-  overlap = overlap_of(tree, outer, id, [])
-  overlap.identical_files > 0 or overlap.looks_like_copy(true)
+  counts = overlap_of(tree, outer, id, []).counts
+  counts.identical_files > 0 or counts.looks_like_copy(true)
 }

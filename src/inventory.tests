@@ -5,8 +5,8 @@ fn contents_below(tree: Tree, outer: FolderId, id: FolderId, left_out: FolderId)
   var contents = Set<ContentId>()
   if id == left_out { return contents }
   if id != outer {
-    overlap = overlap_of(tree, outer, id, [])
-    if overlap.identical_files > 0 or overlap.looks_like_copy(true) { return contents }
+    counts = overlap_of(tree, outer, id, []).counts
+    if counts.identical_files > 0 or counts.looks_like_copy(true) { return contents }
   }
 
   for _, file in tree.folders[id].files {

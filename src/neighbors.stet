@@ -1,6 +1,6 @@
 // Judges a folder again without the other backups around it. They're no part of the project, so a
 // copy isn't any less like the project for lacking them.
-import ./likeness { Overlap, lookahead, overlap_of, shares_content }
+import ./overlap { Counts, Overlap, lookahead, overlap_of, shares_content }
 import ./tree { Folder, FolderId, Tree }
 
 // The outermost folders in a level that have its layout, whether or not they're levels.
@@ -29,12 +29,10 @@ pub fn with_logs(top: Folder, folders: [Text]) -> Set<Text> {
 
 // This goes by names alone, so that it covers old backups too. A single file, such as a license,
 // may be half of a small project's names, so then it has to be half of the folder's own.
-pub fn has_layout(overlap: Overlap, repeats: Bool) -> Bool {
-  outer_names = overlap.outer_names - overlap.on_the_way.outer_only
-  inner_names = overlap.inner_names - overlap.on_the_way.inner_only
-  if overlap.shared_files <= 0 { return false }
-  if 2 * overlap.shared_names >= inner_names { return true }
-  (repeats or overlap.shared_files > 1) and 2 * overlap.shared_names >= outer_names
+pub fn has_layout(counts: Counts, repeats: Bool) -> Bool {
+  if counts.shared_files <= 0 { return false }
+  if 2 * counts.shared_names >= counts.inner_names() { return true }
+  (repeats or counts.shared_files > 1) and 2 * counts.shared_names >= counts.outer_names()
 }
 
 // Whether `inner`, which is at `route` in the level `outer`, looks like a copy but for these.
@@ -49,14 +47,16 @@ pub fn Neighbors.hide_a_copy(
   claim if outer < inner and result { shares_content(tree, outer, inner) }
 
   overlap = overlap_of(tree, outer, inner, route)
-  if overlap.identical_files <= 0 { return false }
-  is_in_backup_folder = @is_in_backup_folder(tree, inner, route, overlap)
-  if is_in_backup_folder and overlap.excusing_the_way().looks_like_copy(repeats) { return true }
+  var counts = overlap.counts
+  if counts.identical_files <= 0 { return false }
+  if @is_in_backup_folder(tree, inner, route, overlap) {
+    counts = counts.excusing(overlap.on_the_way())
+    if counts.looks_like_copy(repeats) { return true }
+  }
 
   // Packages side by side have one layout too, so here most of the shared files must be the same.
-  var alone = overlap_of(tree, outer, inner, route, @names)
-  if is_in_backup_folder { alone = alone.excusing_the_way() }
-  2 * alone.changed_files < alone.shared_files and alone.looks_like_copy(repeats)
+  counts.unchanged_files > counts.changed_files
+    and counts.excusing(overlap.missing_from(tree, @names)).looks_like_copy(repeats)
 }
 
 // Whether the route's first folder is one for backups. If `inner` has something of its own in a
@@ -68,12 +68,12 @@ fn Neighbors.is_in_backup_folder(
   route: [Str],
   overlap: Overlap,
 ) -> Bool {
-  way = overlap.on_the_way
+  way = overlap.on_the_way()
   if way.inner_only == 0 and way.changed_files == 0 { return true }
 
   is_one_of_several = @counts.get(route[0]) is some(count) and count > 1
   has_log = tree.folders[tree.parent_of(inner)].files.has("{tree.folders[inner].name}.log")
-  is_one_of_several and (overlap.identical_files > 1 or has_log or way.outer_only_files == 0)
+  is_one_of_several and (overlap.counts.identical_files > 1 or has_log or way.outer_only_files == 0)
 }
 
 // Whether `inner` is like the level `outer` only by these, as old/ is if there are backups at both

@@ -1,6 +1,6 @@
 // Finds the levels: the project, and each copy of it that's somewhere inside.
 import ./inventory { Inventory }
-import ./likeness { lookahead, overlap_of, shares_content }
+import ./overlap { lookahead, overlap_of, shares_content }
 import ./neighbors { Neighbors }
 import ./tree { Ends, FolderId, Tree, names_go_through }
 
@@ -257,8 +257,11 @@ fn find_neighbors(tree: Tree, ends: Ends, root: FolderId, around: FolderId) -> N
     id = FolderId.at(tree.folders, at)
     route.truncate(tree.folders[id].depth - top.depth - 1)
     route.push(tree.folders[id].name)
-    overlap = overlap_of(tree, root, id, route, possible)
-    if neighbors.has_layout(overlap, name_or_route_repeats(tree, root, id, route))
+    overlap = overlap_of(tree, root, id, route)
+    own = overlap.counts
+      .excusing(overlap.on_the_way())
+      .excusing(overlap.missing_from(tree, possible))
+    if neighbors.has_layout(own, name_or_route_repeats(tree, root, id, route))
         or compare(tree, ends, edit inventory, id, route, around) is not :unlike | :shares_a_file {
       counts.increment(route[0])
       folders.add(id)
@@ -290,9 +293,9 @@ fn compare(
 
   outer = inventory.outer
   next = next_at(tree, inner, route)
-  overlap = overlap_of(tree, outer, inner, route)
-  if overlap.looks_like_copy(name_or_route_repeats(tree, outer, inner, route)) {
-    return if overlap.identical_files > 0 { :same_bytes } else { :same_layout }
+  counts = overlap_of(tree, outer, inner, route).counts
+  if counts.looks_like_copy(name_or_route_repeats(tree, outer, inner, route)) {
+    return if counts.identical_files > 0 { :same_bytes } else { :same_layout }
   }
 
   // One backup that has nothing in common with either neighbor doesn't end the nest.
@@ -302,19 +305,19 @@ fn compare(
   // Most names may change between two backups, as those of autosaves do. Then a file that stayed
   // the same is enough, if the nest goes on above or below by the same route.
   route_led_to_outer = next_at(tree, around, route) == outer
-  if overlap.identical_files > 0 and (route_led_to_outer or goes_on) { return :same_bytes }
+  if counts.identical_files > 0 and (route_led_to_outer or goes_on) { return :same_bytes }
 
   // If the project was reorganized between two backups, the layouts differ. But the nest goes on
   // below by the same route, and the files that were moved still have their bytes.
   was_reorganized = next is some(innermost)
-    and overlap_of(tree, inner, innermost, route).looks_like_copy(true)
+    and overlap_of(tree, inner, innermost, route).counts.looks_like_copy(true)
     and inventory.shares_bytes_with(tree, ends, inner, innermost)
   if was_reorganized { return :same_bytes }
 
   // If the project was begun again, only the name is left, and the copies inside are the proof.
   if is_namesake(tree, outer, inner) and goes_on { return :leads_to_copies }
 
-  if overlap.identical_files > 0 { :shares_a_file } else { :unlike }
+  if counts.identical_files > 0 { :shares_a_file } else { :unlike }
 }
 
 // The other backups in `outer` may hide a copy, or make the folder around one look like a copy.
@@ -372,7 +375,8 @@ fn next_at(tree: Tree, id: FolderId, route: [Str]) -> FolderId? {
 
 // Whether the folder at `route` in this one has an identical file at the same path.
 fn is_copied_at(tree: Tree, id: FolderId, route: [Str]) -> Bool {
-  next_at(tree, id, route) is some(next) and overlap_of(tree, id, next, route).identical_files > 0
+  next_at(tree, id, route) is some(next)
+    and overlap_of(tree, id, next, route).counts.identical_files > 0
 }
 
 spec fn has_bytes_at_its_route(candidates: [Candidate], candidate: Candidate) -> Bool {
