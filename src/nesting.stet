@@ -2,7 +2,8 @@
 import ./inventory { Inventory }
 import ./overlap { lookahead, overlap_of, shares_content }
 import ./neighbors { Neighbors }
-import ./tree { Ends, FolderId, Tree, names_go_through }
+import ./tree { Ends, FolderId, Tree }
+import ./walk { Walk }
 
 part proofs/nesting
 
@@ -199,29 +200,16 @@ fn candidates_in(tree: Tree, ends: Ends, candidates: [Candidate], outer: Size) -
 
   root = candidates[outer].root
   around = candidates[candidates[outer].outer].root
-  var found = List<Candidate>(), route = List<Str>(), at = Int(root) + 1
+  var found = List<Candidate>(), walk = Walk.new(tree, ends, root)
   var inventory = Inventory.new(root)
   var beside: Neighbors? = none  // These are found only if a folder needs them.
-  spec var last = root           // the folder that `route` leads to
-  while at < ends[root] {
+  while walk.advance() {
+    invariant identical(walk.tree, tree) and identical(walk.ends, ends) and walk.root == root
     invariant are_found_in(tree, root, outer, found)
     invariant inventory.is_of(tree) and inventory.outer == root
-    invariant every each in found { ends[each.root] <= at }
-    invariant root <= last
-      and Int(last) < at <= tree.folders.size
-      and (at == Int(last) + 1 or at == ends[last])
-    invariant tree.names_to(last) == tree.names_to(root) + route
+    invariant every each in found { ends[each.root] <= walk.next }
 
-    id = FolderId.at(tree.folders, at)
-    spec parent = tree.above(id) else root
-    prove tree.is_within(id, root) and tree.is_within(parent, root)
-    prove root <= parent <= last
-    proof names_go_through(tree, parent, last)
-    route.truncate(tree.folders[id].depth - tree.folders[root].depth - 1)
-    route.push(tree.folders[id].name)
-    prove tree.names_to(id) == tree.names_to(root) + route
-    spec last = id
-
+    (id, route) = (walk.folder, walk.route[..])
     var likeness = compare(tree, ends, edit inventory, id, route, around)
     if likeness is :shares_a_file
         or (likeness is :same_bytes and stands_alone(tree, around, root, id, route)) {
@@ -230,12 +218,10 @@ fn candidates_in(tree: Tree, ends: Ends, candidates: [Candidate], outer: Size) -
       likeness = compare_again(tree, others, root, id, route, likeness)
     }
 
-    if likeness is :unlike | :shares_a_file {
-      at += 1
-    } else {
+    if likeness is not :unlike | :shares_a_file {
       shares_bytes = likeness is :same_bytes
       found.push(Candidate { root: id, outer, route: route.join("/"), shares_bytes })
-      at = ends[id]
+      walk.pass_over()
     }
   }
 
@@ -251,12 +237,10 @@ fn find_neighbors(tree: Tree, ends: Ends, root: FolderId, around: FolderId) -> N
   top = tree.folders[root]
   possible = neighbors.with_logs(top, top.subfolders.keys())
   var counts = Map<Text, Int>(), folders = Set<FolderId>()
-  var route = List<Str>(), at = Int(root) + 1
+  var walk = Walk.new(tree, ends, root)
   var inventory = Inventory.new(root)
-  while at < ends[root] {
-    id = FolderId.at(tree.folders, at)
-    route.truncate(tree.folders[id].depth - top.depth - 1)
-    route.push(tree.folders[id].name)
+  while walk.advance() {
+    (id, route) = (walk.folder, walk.route[..])
     overlap = overlap_of(tree, root, id, route)
     own = overlap.counts
       .excusing(overlap.on_the_way())
@@ -265,9 +249,7 @@ fn find_neighbors(tree: Tree, ends: Ends, root: FolderId, around: FolderId) -> N
         or compare(tree, ends, edit inventory, id, route, around) is not :unlike | :shares_a_file {
       counts.increment(route[0])
       folders.add(id)
-      at = ends[id]
-    } else {
-      at += 1
+      walk.pass_over()
     }
   }
 
