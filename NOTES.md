@@ -17,7 +17,7 @@ README.md explains the words that are used here. No question about the spec is o
 ## Other rules
 
 ### Recognizing a copy
-Each folder in a level is laid over that level, and their names are compared, path by path. The rule uses these terms:
+src/recognition.stet follows this section in order. Each folder in a level is laid over that level, and their names are compared, path by path. The folder needn't have the folders on its own route, or those beside it in a folder such as backup/. The rule uses these terms:
 - A *shared* file has the same path on both sides. It's *unchanged* if it has the same contents too. It's *identical* if it's also a regular file that isn't empty.
 - A folder *repeats* if it has the level's name, or has a folder at its own route inside it.
 - Its *layout matches* if it has a shared file, and enough names match. If it repeats, that's half of the smaller side's names. If not, it's most of the larger side's, and of the shared files that are identical or changed, a third must be identical.
@@ -26,7 +26,7 @@ Each folder in a level is laid over that level, and their names are compared, pa
 A folder is a *candidate* in any of these cases:
 1. It repeats, and its layout matches.
 2. Most names changed. It has an identical file, and either the same route led to the level around it, or the nest goes on below it.
-3. The project was reorganized. The folder at the same route inside it has a matching layout, and it shares a file's bytes with the level, at any path, not counting what may be the level's other backups.
+3. The project was reorganized. The folder at the same route inside it matches its layout, as one that repeats has to. And it shares a file's bytes with the level, at any path, not counting what may be the level's other backups.
 4. The project was begun again. It has the level's name, and the nest goes on below it.
 5. It has an identical file, and its layout matches, either as it is or with the level's other backups excused. But it isn't a candidate if its only shared files are in those backups, and it lacks most of the top's other names. So a backup at ship doesn't make a copy of the old/ around old/ship.
 

@@ -1,5 +1,6 @@
 // Finds out whether a folder shares a file's bytes with the level around it, at any path.
-import ./overlap { is_nonempty_file, has_nonempty_file, overlap_of, shares_content }
+import ./overlap { has_nonempty_file, is_nonempty_file, shares_content }
+import ./recognition { may_be_backup }
 import ./tree { ContentId, Ends, FolderId, Tree }
 
 // The first and the last folder that have some content. The folders within any one are a run, so
@@ -86,9 +87,4 @@ fn Inventory.visit(edit self, tree: Tree, id: FolderId) {
       span = Span { first: min(span.first, id), last: max(span.last, id) }
     }
   }
-}
-
-fn may_be_backup(tree: Tree, outer: FolderId, id: FolderId) -> Bool {
-  counts = overlap_of(tree, outer, id, []).counts
-  counts.identical_files > 0 or counts.looks_like_copy(true)
 }

@@ -1,3 +1,5 @@
+import ./overlap { overlap_of }
+import ./recognition { layout_matches }
 import ./samples { tree_of }
 
 // A plain model of an Inventory, which searches afresh for each question.
@@ -6,7 +8,7 @@ fn contents_below(tree: Tree, outer: FolderId, id: FolderId, left_out: FolderId)
   if id == left_out { return contents }
   if id != outer {
     counts = overlap_of(tree, outer, id, []).counts
-    if counts.identical_files > 0 or counts.looks_like_copy(true) { return contents }
+    if counts.identical_files > 0 or layout_matches(counts, repeats: true) { return contents }
   }
 
   for _, file in tree.folders[id].files {

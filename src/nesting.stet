@@ -1,7 +1,6 @@
 // Finds the levels: the project, and each copy of it that's somewhere inside.
-import ./inventory { Inventory }
-import ./overlap { lookahead, overlap_of, shares_content }
-import ./neighbors { Neighbors }
+import ./overlap { shares_content }
+import ./recognition { Candidate, Recognizer, find_copies, has_bytes_at_its_route }
 import ./tree { Ends, FolderId, Tree }
 import ./walk { Walk }
 
@@ -16,9 +15,6 @@ pub data Nest {
   // Folders that are laid out like the level that they're in, with no bytes to prove a copy.
   lookalikes: List<Level>,
 }
-
-// A folder that may be a copy of the candidate `outer`, which is the nearest one above it.
-data Candidate { root: FolderId, outer: Size, route: Text, shares_bytes: Bool }
 
 // Whether a folder is part of level `number`: it's in that level, and in no level inside that one.
 pub spec fn owns(tree: Tree, levels: [Level], number: Int, id: FolderId) -> Bool {
@@ -199,199 +195,20 @@ fn candidates_in(tree: Tree, ends: Ends, candidates: [Candidate], outer: Size) -
   claim are_found_in(tree, candidates[outer].root, outer, result)
 
   root = candidates[outer].root
-  around = candidates[candidates[outer].outer].root
+  var recognizer = Recognizer.new(tree, ends, root, candidates[candidates[outer].outer].root)
   var found = List<Candidate>(), walk = Walk.new(tree, ends, root)
-  var inventory = Inventory.new(root)
-  var beside: Neighbors? = none  // These are found only if a folder needs them.
   while walk.advance() {
     invariant identical(walk.tree, tree) and identical(walk.ends, ends) and walk.root == root
+    invariant identical(recognizer.tree, tree) and recognizer.level == root
     invariant are_found_in(tree, root, outer, found)
-    invariant inventory.is_of(tree) and inventory.outer == root
     invariant every each in found { ends[each.root] <= walk.next }
 
-    (id, route) = (walk.folder, walk.route[..])
-    var likeness = compare(tree, ends, edit inventory, id, route, around)
-    if likeness is :shares_a_file
-        or (likeness is :same_bytes and stands_alone(tree, around, root, id, route)) {
-      if beside is none { beside = find_neighbors(tree, ends, root, around) }
-      others = beside else panic("they were just found")
-      likeness = compare_again(tree, others, root, id, route, likeness)
-    }
-
-    if likeness is not :unlike | :shares_a_file {
-      shares_bytes = likeness is :same_bytes
-      found.push(Candidate { root: id, outer, route: route.join("/"), shares_bytes })
-      walk.pass_over()
-    }
+    likeness = recognizer.likeness_of(walk.folder, walk.route)
+    if likeness is :unlike { continue }
+    shares_bytes = likeness is :shares_bytes
+    found.push(Candidate { root: walk.folder, outer, route: walk.route.join("/"), shares_bytes })
+    walk.pass_over()
   }
 
   found
-}
-
-// Finds the folders in `root` that are copies of it, or have its layout. It enters none that
-// `candidates_in` doesn't, or each level of a deep nest would be searched to the bottom.
-fn find_neighbors(tree: Tree, ends: Ends, root: FolderId, around: FolderId) -> Neighbors {
-  proved require tree.has_ends(ends)
-
-  // Until they're known, any of the subfolders may be a backup.
-  top = tree.folders[root]
-  possible = neighbors.with_logs(top, top.subfolders.keys())
-  var counts = Map<Text, Int>(), folders = Set<FolderId>()
-  var walk = Walk.new(tree, ends, root)
-  var inventory = Inventory.new(root)
-  while walk.advance() {
-    (id, route) = (walk.folder, walk.route[..])
-    overlap = overlap_of(tree, root, id, route)
-    own = overlap.counts
-      .excusing(overlap.on_the_way())
-      .excusing(overlap.missing_from(tree, possible))
-    if neighbors.has_layout(own, name_or_route_repeats(tree, root, id, route))
-        or compare(tree, ends, edit inventory, id, route, around) is not :unlike | :shares_a_file {
-      counts.increment(route[0])
-      folders.add(id)
-      walk.pass_over()
-    }
-  }
-
-  Neighbors.new(top, folders, counts)
-}
-
-// A folder that only `shares_a_file` has an identical one at the same path, but too little else.
-type Likeness = unlike | shares_a_file | leads_to_copies | same_layout | same_bytes
-
-// `route` leads from the inventory's folder down to `inner`, and that folder is a copy of `around`.
-fn compare(
-  tree: Tree,
-  ends: Ends,
-  edit inventory: Inventory,
-  inner: FolderId,
-  route: [Str],
-  around: FolderId,
-) -> Likeness {
-  proved require inventory.outer < inner, inventory.is_of(tree), tree.has_ends(ends)
-
-  claim inventory.is_of(tree) and inventory.outer == (old inventory).outer
-  claim if result is :same_bytes { shares_content(tree, inventory.outer, inner) }
-
-  outer = inventory.outer
-  next = next_at(tree, inner, route)
-  counts = overlap_of(tree, outer, inner, route).counts
-  if counts.looks_like_copy(name_or_route_repeats(tree, outer, inner, route)) {
-    return if counts.identical_files > 0 { :same_bytes } else { :same_layout }
-  }
-
-  // One backup that has nothing in common with either neighbor doesn't end the nest.
-  goes_on =
-    next is some(below) and (is_copied_at(tree, inner, route) or is_copied_at(tree, below, route))
-
-  // Most names may change between two backups, as those of autosaves do. Then a file that stayed
-  // the same is enough, if the nest goes on above or below by the same route.
-  route_led_to_outer = next_at(tree, around, route) == outer
-  if counts.identical_files > 0 and (route_led_to_outer or goes_on) { return :same_bytes }
-
-  // If the project was reorganized between two backups, the layouts differ. But the nest goes on
-  // below by the same route, and the files that were moved still have their bytes.
-  was_reorganized = next is some(innermost)
-    and overlap_of(tree, inner, innermost, route).counts.looks_like_copy(true)
-    and inventory.shares_bytes_with(tree, ends, inner, innermost)
-  if was_reorganized { return :same_bytes }
-
-  // If the project was begun again, only the name is left, and the copies inside are the proof.
-  if is_namesake(tree, outer, inner) and goes_on { return :leads_to_copies }
-
-  if counts.identical_files > 0 { :shares_a_file } else { :unlike }
-}
-
-// The other backups in `outer` may hide a copy, or make the folder around one look like a copy.
-fn compare_again(
-  tree: Tree,
-  others: Neighbors,
-  outer: FolderId,
-  inner: FolderId,
-  route: [Str],
-  at_first: Likeness,
-) -> Likeness {
-  claim if outer < inner and result is :same_bytes {
-    at_first is :same_bytes or shares_content(tree, outer, inner)
-  }
-
-  is_copy = at_first is :same_bytes
-    or others.hide_a_copy(
-      tree,
-      outer,
-      inner,
-      route,
-      name_or_route_repeats(tree, outer, inner, route),
-    )
-  if is_copy and not others.are_its_only_likeness(tree, outer, inner) {
-    :same_bytes
-  } else {
-    :shares_a_file
-  }
-}
-
-// Whether only its layout speaks for `inner`, since neither its name nor its route repeats.
-fn stands_alone(
-  tree: Tree,
-  around: FolderId,
-  outer: FolderId,
-  inner: FolderId,
-  route: [Str],
-) -> Bool {
-  not name_or_route_repeats(tree, outer, inner, route) and next_at(tree, around, route) != outer
-}
-
-fn is_namesake(tree: Tree, outer: FolderId, inner: FolderId) -> Bool {
-  tree.folders[inner].name == tree.folders[outer].name
-}
-
-// Whether `inner` has the name of `outer`, or has a folder at the same route inside it.
-fn name_or_route_repeats(tree: Tree, outer: FolderId, inner: FolderId, route: [Str]) -> Bool {
-  is_namesake(tree, outer, inner) or next_at(tree, inner, route) is not none
-}
-
-// Returns the folder at `route` in this one, unless that's too far ahead to look.
-fn next_at(tree: Tree, id: FolderId, route: [Str]) -> FolderId? {
-  if route.size <= lookahead { tree.follow(id, route) } else { none }
-}
-
-// Whether the folder at `route` in this one has an identical file at the same path.
-fn is_copied_at(tree: Tree, id: FolderId, route: [Str]) -> Bool {
-  next_at(tree, id, route) is some(next)
-    and overlap_of(tree, id, next, route).counts.identical_files > 0
-}
-
-spec fn has_bytes_at_its_route(candidates: [Candidate], candidate: Candidate) -> Bool {
-  any each in candidates { each.shares_bytes and each.route == candidate.route }
-}
-
-// Says which candidates are copies. One that shares bytes with its outer is. So is any other at
-// the same route, since every file may have been edited between two backups, and so is one that
-// has a copy inside it.
-fn find_copies(candidates: [Candidate]) -> List<Bool> {
-  proved require every at, each in candidates { each.outer <= at }
-
-  claim result.size == candidates.size
-  claim every at, candidate in candidates {
-    result[at]
-      == (has_bytes_at_its_route(candidates, candidate)
-        or any inner in at + 1..candidates.size { candidates[inner].outer == at and result[inner] })
-  }
-
-  routes = Set.of(candidates.filter(each => each.shares_bytes).map(each => each.route))
-  var is_copy = candidates.map(each => routes.has(each.route))
-  for at, candidate in reverse candidates {
-    invariant is_copy.size == candidates.size
-    invariant every number, each in candidates {
-      is_copy[number]
-        == (has_bytes_at_its_route(candidates, each)
-          or any inner in max(number + 1, at)..candidates.size {
-            candidates[inner].outer == number and is_copy[inner]
-          })
-    }
-
-    if is_copy[at] { is_copy[candidate.outer] = true }
-  }
-
-  is_copy
 }

@@ -201,19 +201,3 @@ pub fn Overlap.missing_from(self, tree: Tree, names: Set<Text>) -> Counts {
 
   Counts { outer_only: missing }
 }
-
-// Where the name or the route repeats, a copy may be cut short or be from a much smaller project.
-// Where neither does, the likeness has to be close, or a library with the same license would pass.
-pub fn Counts.looks_like_copy(self, repeats: Bool) -> Bool {
-  // Folder names alone are never enough.
-  claim if result { @shared_files > 0 }
-
-  if @shared_files <= 0 { return false }
-  if repeats {
-    return 2 * @shared_names >= min(@outer_names(), @inner_names())
-  }
-
-  2 * @shared_names > max(@outer_names(), @inner_names())
-    and @identical_files > 0
-    and 2 * @identical_files >= @changed_files
-}
