@@ -1,8 +1,9 @@
-// Finds the levels: the project, and each copy of it that's somewhere inside.
+// Numbers the levels: the project, and each copy of it that's somewhere inside. Which folders are
+// copies is decided in src/recognition.stet.
+import ./candidates { are_in_place, find_candidates, share_as_marked }
 import ./overlap { shares_content }
-import ./recognition { Candidate, Recognizer, find_copies, has_bytes_at_its_route }
-import ./tree { Ends, FolderId, Tree }
-import ./walk { Walk }
+import ./recognition { Candidate, find_copies, has_bytes_at_its_route }
+import ./tree { FolderId, Tree }
 
 part proofs/nesting
 
@@ -44,12 +45,6 @@ pub spec fn is_nest_of(tree: Tree, levels: [Level]) -> Bool {
     }
 }
 
-// Whether `route` is the path down to `inner` from `outer`, which is above it.
-pub spec fn is_route(tree: Tree, route: Str, outer: FolderId, inner: FolderId) -> Bool {
-  (above, names) = (tree.names_to(outer), tree.names_to(inner))
-  above.size <= names.size and route == names[above.size..].join("/")
-}
-
 // Whether some level at this route shares a file's bytes with the level around it.
 spec fn is_backup_route(tree: Tree, levels: [Level], route: Str) -> Bool {
   any level in levels {
@@ -65,7 +60,7 @@ pub fn find_levels(tree: Tree) -> Nest {
 
   claim every level in result.levels {
     if level.outer is some(outer) {
-      is_route(tree, level.route, result.levels[outer].root, level.root)
+      tree.is_route(level.route, result.levels[outer].root, level.root)
     }
   }
 
@@ -115,100 +110,4 @@ pub fn numbers_by_top(levels: [Level]) -> Map<FolderId, Size> {
   for number, level in levels { numbers[level.root] = number }
 
   numbers
-}
-
-// Whether folder `id` is within `root`, with no candidate between them.
-spec fn is_nearest(tree: Tree, candidates: [Candidate], root: FolderId, id: FolderId) -> Bool {
-  tree.is_within(id, root) and every other in candidates {
-    if tree.is_within(id, other.root) { tree.is_within(root, other.root) }
-  }
-}
-
-// Whether the top is the first candidate, and each other is at its route in its `outer`.
-spec fn are_in_place(tree: Tree, candidates: [Candidate]) -> Bool {
-  candidates.size > 0
-    and Int(candidates[0].root) == 0
-    and candidates[0].outer == 0
-    and (every at, each in candidates {
-      every earlier in 0..at { candidates[earlier].root != each.root }
-    })
-    and every at, each in candidates {
-      if at > 0 {
-        each.outer < at
-          and tree.above(each.root) is some(parent)
-          and is_nearest(tree, candidates, candidates[each.outer].root, parent)
-          and is_route(tree, each.route, candidates[each.outer].root, each.root)
-      }
-    }
-}
-
-// Whether each candidate that's said to share bytes with its `outer` really does.
-spec fn share_as_marked(tree: Tree, candidates: [Candidate]) -> Bool {
-  every at, each in candidates {
-    if each.shares_bytes {
-      each.outer < at and shares_content(tree, candidates[each.outer].root, each.root)
-    }
-  }
-}
-
-// The top is first, then the candidates in it, then the candidates in those, and so on.
-fn find_candidates(tree: Tree) -> List<Candidate> {
-  claim are_in_place(tree, result)
-  claim share_as_marked(tree, result)
-
-  ends = tree.ends()
-  var candidates: List<Candidate> = [
-    Candidate { root: tree.top(), outer: 0, route: "", shares_bytes: false },
-  ]
-  var outer: Size = 0
-  while outer < candidates.size {
-    // Nothing that's found later can come between a candidate and its `outer`.
-    invariant are_unsearched(tree, candidates, outer)
-
-    found = candidates_in(tree, ends, candidates, outer)
-    proof search_keeps_places(tree, ends, candidates, outer, found)
-    candidates.append(found)
-    outer += 1
-  }
-
-  candidates
-}
-
-// Whether each one that was found is at its route in candidate `outer`, and none is in another.
-spec fn are_found_in(tree: Tree, root: FolderId, outer: Size, found: [Candidate]) -> Bool {
-  every at, each in found {
-    each.outer == outer
-      and root < each.root
-      and tree.is_within(each.root, root)
-      and is_route(tree, each.route, root, each.root)
-      and (not each.shares_bytes or shares_content(tree, root, each.root))
-      and every earlier in 0..at {
-        found[earlier].root < each.root and not tree.is_within(each.root, found[earlier].root)
-      }
-  }
-}
-
-// Judges each folder in candidate `outer`, but doesn't look inside those that may be copies of it.
-fn candidates_in(tree: Tree, ends: Ends, candidates: [Candidate], outer: Size) -> List<Candidate> {
-  proved require tree.has_ends(ends), outer < candidates.size, are_in_place(tree, candidates)
-
-  claim are_found_in(tree, candidates[outer].root, outer, result)
-
-  root = candidates[outer].root
-  var recognizer = Recognizer.new(tree, ends, root, candidates[candidates[outer].outer].root)
-  var found = List<Candidate>(), walk = Walk.new(tree, ends, root)
-  while walk.advance() {
-    invariant identical(walk.tree, tree) and identical(walk.ends, ends) and walk.root == root
-    invariant identical(recognizer.tree, tree) and recognizer.level == root
-    invariant are_found_in(tree, root, outer, found)
-    invariant every each in found { ends[each.root] <= walk.next }
-
-    likeness = recognizer.likeness_of(walk.folder, walk.route)
-    if likeness is :unlike { continue }
-    shares_bytes = likeness is :shares_bytes
-    found.push(Candidate { root: walk.folder, outer, route: walk.route.join("/"), shares_bytes })
-    walk.pass_over()
-  }
-
-  found
 }

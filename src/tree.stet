@@ -230,6 +230,12 @@ pub spec fn Tree.names_to(self, id: FolderId) -> [Str] {
   @names_to(parent) + [@folders[id].name[..]]
 }
 
+// Whether `route` is the path down to `inner` from `outer`, which is above it.
+pub spec fn Tree.is_route(self, route: Str, outer: FolderId, inner: FolderId) -> Bool {
+  (above, names) = (@names_to(outer), @names_to(inner))
+  above.size <= names.size and route == names[above.size..].join("/")
+}
+
 pub proof fn one_name_per_step(tree: Tree, id: FolderId) {
   about tree.names_to(id)
   claim if Int(id) < tree.folders.size { tree.names_to(id).size == tree.folders[id].depth }

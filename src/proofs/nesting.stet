@@ -1,29 +1,5 @@
-// Lemmas that place the candidates, and carry what's proved of them over to the numbered levels.
+// Lemmas that carry what's proved of the candidates over to the numbered levels.
 part of nesting
-
-// Whether no candidate is yet known inside any of those from position `next` on.
-spec fn are_unsearched(tree: Tree, candidates: [Candidate], next: Int) -> Bool {
-  every at, each in candidates {
-    every other, inner in candidates {
-      if at >= next and tree.is_within(inner.root, each.root) { other == at }
-    }
-  }
-}
-
-proof fn search_keeps_places(
-  tree: Tree,
-  ends: Ends,
-  candidates: [Candidate],
-  outer: Size,
-  found: [Candidate],
-) {
-  require tree.has_ends(ends), outer < candidates.size
-  require are_in_place(tree, candidates), are_unsearched(tree, candidates, outer)
-  require are_found_in(tree, candidates[outer].root, outer, found)
-
-  claim are_in_place(tree, candidates + found)
-  claim are_unsearched(tree, candidates + found, outer + 1)
-}
 
 // Whether `numbers` pairs the levels off with the top and some of the candidates that are copies.
 spec fn is_numbering(
@@ -64,7 +40,7 @@ proof fn levels_keep_their_places(
 
   claim is_nest_of(tree, levels)
   claim every level in levels {
-    if level.outer is some(outer) { is_route(tree, level.route, levels[outer].root, level.root) }
+    if level.outer is some(outer) { tree.is_route(level.route, levels[outer].root, level.root) }
   }
 }
 
