@@ -1,65 +1,12 @@
 // Lines the levels up: which files each one holds, at which paths, and what that means for it.
 import ./doubt
 import ./nesting { Level, Nest, is_nest_of, owns }
+import ./paths { PathId, Paths }
 import ./skips { Skips }
 import ./tree { ContentId, File, FolderId, Tree }
 import ./verdicts { Holdings, Verdict }
 
 part proofs/survey
-
-// A path from the top of a level. It has the same id in every level.
-pub type PathId = index of Paths.steps
-
-data Step { parent: PathId?, name: Text }
-
-// Each path is stored as its last name and its parent, since whole paths can be very long.
-pub type Paths { steps: List<Step> = [], ids: Map<Step, PathId> = Map() }
-  claim every step, id in @ids { Int(id) < @steps.size and @steps[id].name == step.name }
-
-// Whether this is the path's last name.
-pub spec fn Paths.ends_with(self, id: PathId, name: Text) -> Bool {
-  Int(id) < @steps.size and @steps[id].name == name
-}
-
-pub fn Paths.last_name(self, id: PathId) -> Text { @steps[id].name }
-
-fn Paths.id_of(edit self, parent: PathId?, name: Text) -> PathId {
-  claim @ends_with(result, name)
-  claim every id: PathId {
-    every last: Text {
-      if (old self).ends_with(id, last) { @ends_with(id, last) }
-    }
-  }
-
-  step = Step { parent, name }
-  if @ids.get(step) is some(id) { return id }
-  @steps.push(step)
-  id = PathId.at(@steps, @steps.size - 1)
-  @ids[step] = id
-  id
-}
-
-pub fn Paths.text(self, id: PathId) -> Text {
-  var names = List<Str>(), next: PathId? = id
-  while next is some(at) {
-    names.push(@steps[at].name)
-    next = @steps[at].parent
-  }
-
-  names.reversed().join("/")
-}
-
-// Says for each path whether it's inside one of these folders, which are at the top of a level.
-pub fn Paths.are_inside(self, folders: Set<Text>) -> SideTable<PathId, Bool> {
-  var is_inside = SideTable<PathId, Bool>.filled(@steps, false)
-  for id: PathId, step in @steps {
-    parent = step.parent else continue  // A parent comes before the paths in it.
-    above = @steps[parent]
-    is_inside[id] = if above.parent is none { folders.has(above.name) } else { is_inside[parent] }
-  }
-
-  is_inside
-}
 
 pub data OwnFile { folder: FolderId, path: PathId, file: File, is_skipped: Bool }
 
@@ -215,7 +162,7 @@ pub fn Survey.of(take tree: Tree, skipped_names: Set<Text> = Set()) -> Survey {
 
   nest = nesting.find_levels(tree)
   skips = Skips.find(tree, nest.levels, skipped_names)
-  var paths = Paths {}
+  var paths = Paths.new()
   files = share_out_files(tree, nest.levels, skips, edit paths)
   holdings = List.filled_by(files.size, number => holdings_of(nest.levels[number], files[number]))
   judged = verdicts.judge(holdings)

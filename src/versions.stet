@@ -1,7 +1,8 @@
 // Follows each file through the levels: its distinct versions, and where each of them is kept.
 // Skipped files have no part in any of this.
 import ./nesting { owns }
-import ./survey { OwnFile, PathId, Survey }
+import ./paths { PathId }
+import ./survey { OwnFile, Survey }
 import ./tree { ContentId, FolderId }
 import ./wording { shown }
 
