@@ -45,7 +45,7 @@ pub fn find_candidates(tree: Tree) -> List<Candidate> {
 
   ends = tree.ends()
   var candidates: List<Candidate> = [
-    Candidate { root: tree.top(), outer: 0, route: "", shares_bytes: false },
+    Candidate { root: tree.top(), outer: 0, route: [], shares_bytes: false },
   ]
   var outer: Size = 0
   while outer < candidates.size {
@@ -93,7 +93,7 @@ fn candidates_in(tree: Tree, ends: Ends, candidates: [Candidate], outer: Size) -
     likeness = recognizer.likeness_of(walk.folder, walk.route)
     if likeness is :unlike { continue }
     shares_bytes = likeness is :shares_bytes
-    found.push(Candidate { root: walk.folder, outer, route: walk.route.join("/"), shares_bytes })
+    found.push(Candidate { root: walk.folder, outer, route: walk.route, shares_bytes })
     walk.pass_over()
   }
 

@@ -892,7 +892,7 @@ test "with any names skipped, a survey and a rescue match a plain model" (
   // The levels have the numbers that they'd have with nothing skipped.
   var tops = List<Text>()
   for level in nesting.find_levels(tree_of(words)).levels {
-    tops.push(if level.outer is some(outer) { "{tops[outer]}{level.route}/" } else { "" })
+    tops.push(if level.outer is some(outer) { "{tops[outer]}{level.route.join("/")}/" } else { "" })
   }
 
   expect tops.sorted() == stocks.keys().sorted()

@@ -7,8 +7,8 @@ import ./tree { FolderId, Tree }
 
 part proofs/nesting
 
-// `route` is the path to the level from the top of level `outer`. Level 0 has neither.
-pub data Level { root: FolderId, outer: Size?, route: Text }
+// `route` is the names that lead to the level from the top of level `outer`. Level 0 has neither.
+pub data Level { root: FolderId, outer: Size?, route: List<Text> }
 
 pub data Nest {
   // The project is first, then its copies, then their copies, and so on.
@@ -45,8 +45,19 @@ pub spec fn is_nest_of(tree: Tree, levels: [Level]) -> Bool {
     }
 }
 
+// Whether each level's route is the true way to it from its `outer`, and level 0's is empty.
+pub spec fn have_their_routes(tree: Tree, levels: [Level]) -> Bool {
+  every level in levels {
+    if level.outer is some(outer) {
+      outer < levels.size and tree.is_route(level.route, levels[outer].root, level.root)
+    } else {
+      level.route.is_empty()
+    }
+  }
+}
+
 // Whether some level at this route shares a file's bytes with the level around it.
-spec fn is_backup_route(tree: Tree, levels: [Level], route: Str) -> Bool {
+spec fn is_backup_route(tree: Tree, levels: [Level], route: [Text]) -> Bool {
   any level in levels {
     level.route == route
       and level.outer is some(outer)
@@ -57,12 +68,7 @@ spec fn is_backup_route(tree: Tree, levels: [Level], route: Str) -> Bool {
 
 pub fn find_levels(tree: Tree) -> Nest {
   claim is_nest_of(tree, result.levels)
-
-  claim every level in result.levels {
-    if level.outer is some(outer) {
-      tree.is_route(level.route, result.levels[outer].root, level.root)
-    }
-  }
+  claim have_their_routes(tree, result.levels)
 
   // Names alone never make a level. It takes identical bytes at its route, or a level inside it.
   claim every number in 1..result.levels.size {
@@ -76,7 +82,7 @@ pub fn find_levels(tree: Tree) -> Nest {
     if is_copy[at] { is_copy[each.outer] }
   }
 
-  var nest = Nest { levels: [Level { root: tree.top(), outer: none, route: "" }], lookalikes: [] }
+  var nest = Nest { levels: [Level { root: tree.top(), outer: none, route: [] }], lookalikes: [] }
   var numbers = Map<Size, Size>.of_pairs([(0, 0)])
   for at in 1..candidates.size {
     invariant is_numbering(candidates, is_copy, numbers, nest.levels)
@@ -88,7 +94,7 @@ pub fn find_levels(tree: Tree) -> Nest {
 
     candidate = candidates[at]
     outer = numbers.get(candidate.outer) else continue  // It's inside a lookalike.
-    level = Level { root: candidate.root, outer, route: candidate.route }
+    level = Level { root: candidate.root, outer, route: candidate.route.map(name => copy name) }
     if is_copy[at] {
       numbers[at] = nest.levels.size
       nest.levels.push(level)

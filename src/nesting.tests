@@ -1,7 +1,7 @@
 import ./samples { nested, tree_of }
 
 fn places(levels: [Level]) -> List<Text> {
-  levels.filter_map(level => "{level.route} in {try level.outer}")
+  levels.filter_map(level => "{level.route.join("/")} in {try level.outer}")
 }
 
 fn copies(words: Str) -> List<Text> { places(find_levels(tree_of(words)).levels) }

@@ -34,14 +34,18 @@ pub fn Paths.id_of(edit self, parent: PathId?, name: Text) -> PathId {
   id
 }
 
-pub fn Paths.text(self, id: PathId) -> Text {
-  var names = List<Str>(), next: PathId? = id
+pub fn Paths.names(self, id: PathId) -> List<Str> { @folders_to(id) + [@steps[id].name[..]] }
+
+// Returns all of the path's names but the last.
+pub fn Paths.folders_to(self, id: PathId) -> List<Str> {
+  var names = List<Str>(), next = @steps[id].parent
   while next is some(at) {
     names.push(@steps[at].name)
     next = @steps[at].parent
   }
 
-  names.reversed().join("/")
+  names.reverse()
+  names
 }
 
 // Says for each path whether it's inside one of these folders, which are at the top of a level.

@@ -2,11 +2,12 @@
 import unicode
 import ./advice { Advice }
 import ./doubt { is_doubtful }
-import ./rescue { Attempt, path_in_out }
+import ./paths { PathId }
+import ./rescue { Attempt, folder_in_out }
 import ./survey { Survey }
 import ./tree { Content, ContentId, Problem }
 import ./versions { History, Home }
-import ./wording { counted, shown }
+import ./wording { counted, shown, shown_path }
 
 pub fn report(survey: Survey) -> Text {
   var text = summary(survey)
@@ -26,7 +27,7 @@ pub fn report(survey: Survey) -> Text {
 pub fn rescue_report(survey: Survey, attempts: [Attempt]) -> Text {
   var rescued = List<List<Text>>(), missed = List<List<Text>>()
   for each in attempts {
-    path = shown(path_in_out(each.work))
+    path = "{folder_in_out(each.work.level)}/{path_text(survey, each.work.path)}"
     is_link = survey.tree.contents[each.work.content] is :link(_)
     match each.outcome {
       :rescued => rescued.push([if is_link { "{path}: a link, saved as text" } else { path }])
@@ -75,6 +76,8 @@ fn section(title: Str, rows: [List<Text>]) -> Text {
   text
 }
 
+fn path_text(survey: Survey, path: PathId) -> Text { shown_path(survey.paths.names(path)) }
+
 // Makes one row of each run of levels whose cells are the same.
 fn by_level(survey: Survey, cells_of: fn(Size) -> List<Text>) -> List<List<Text>> {
   cells = List.filled_by(survey.nest.levels.size, number => cells_of(number))
@@ -92,7 +95,7 @@ fn by_level(survey: Survey, cells_of: fn(Size) -> List<Text>) -> List<List<Text>
 fn whereabouts(survey: Survey, number: Size) -> Text {
   level = survey.nest.levels[number]
   outer = level.outer else return "the project itself"
-  "{shown(level.route)} in {if outer == number - 1 { "the level before" } else { "level {outer}" }}"
+  "{shown_path(level.route)} in {if outer == number - 1 { "the level before" } else { "level {outer}" }}"
 }
 
 fn verdict_cells(survey: Survey, homes: Map<ContentId, Home>, number: Size) -> List<Text> {
@@ -131,7 +134,9 @@ fn has_unique_work(survey: Survey, homes: Map<ContentId, Home>, number: Size) ->
 fn advice_rows(survey: Survey, advised: [Advice]) -> List<List<Text>> {
   var rows = List<List<Text>>()
   for number, level in survey.nest.levels {
-    if level.outer == 0 { rows.push([shown(level.route), in_words(advised[number])]) }
+    if level.outer == 0 {
+      rows.push([shown_path(level.route), in_words(advised[number])])
+    }
   }
 
   rows
@@ -146,7 +151,7 @@ table in_words(advised: Advice) -> Str {
 }
 
 fn work_beside_copies(survey: Survey) -> Text {
-  paths = versions.work_beside_copies(survey).map(path => shown(survey.paths.text(path)))
+  paths = versions.work_beside_copies(survey).map(path => path_text(survey, path))
   rows: List<List<Text>> = paths.sorted().map(path => ["level 0", path])
   section("Beside the copies, but not in one, so keep it", rows)
 }
@@ -157,7 +162,7 @@ fn unique_work(survey: Survey, homes: Map<ContentId, Home>) -> List<List<Text>> 
   versions.unique_work(survey, homes).map(work => {
     is_elsewhere = homes[work.content].is_in_other_levels
     extent: Str = if is_elsewhere { "also lower down" } else { "only here" }
-    ["level {work.level}", extent, shown(work.path)]
+    ["level {work.level}", extent, path_text(survey, work.path)]
   })
 }
 
@@ -165,7 +170,7 @@ fn version_sections(survey: Survey, histories: [History]) -> Text {
   var sections = List<(Text, List<List<Text>>)>()
   for history in histories {
     if history.differs() {
-      sections.push((shown(survey.paths.text(history.path)), version_rows(survey, history)))
+      sections.push((path_text(survey, history.path), version_rows(survey, history)))
     }
   }
 
@@ -180,11 +185,7 @@ fn version_sections(survey: Survey, histories: [History]) -> Text {
 fn version_rows(survey: Survey, history: History) -> List<List<Text>> {
   history.versions.map(version => {
     kept = version.kept
-    renamed = if kept.path == history.path {
-      ""
-    } else {
-      " as {shown(survey.paths.text(kept.path))}"
-    }
+    renamed = if kept.path == history.path { "" } else { " as {path_text(survey, kept.path)}" }
 
     [
       describe(survey.tree.contents[version.content]),
@@ -204,7 +205,7 @@ fn describe(content: Content) -> Text {
 fn lookalikes(survey: Survey) -> List<List<Text>> {
   survey.nest.lookalikes.map(each => {
     outer = each.outer else panic("a lookalike is inside a level")
-    ["level {outer}", shown(each.route)]
+    ["level {outer}", shown_path(each.route)]
   })
 }
 
@@ -213,7 +214,7 @@ fn problems(survey: Survey) -> List<List<Text>> {
   for number, files in survey.files {
     for own in files {
       :unchecked(problem) = own.file else continue
-      rows.push(["level {number}", "{shown(survey.paths.text(own.path))}: {explain(problem)}"])
+      rows.push(["level {number}", "{path_text(survey, own.path)}: {explain(problem)}"])
     }
   }
 

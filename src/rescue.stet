@@ -4,7 +4,7 @@ import ./disk
 import ./handles { Handles }
 import ./out { Out, Unwritable }
 import ./survey { Survey }
-import ./tree { FolderId, Stamp, Tree }
+import ./tree { FolderId, Stamp }
 import ./versions { Work, is_work }
 
 const piece_bytes = 1 << 18
@@ -43,23 +43,28 @@ pub fn rescue(survey: Survey, edit handles: Handles, out: Out) -> List<Attempt> 
 
   var outcomes = Map<Int, Outcome>(), buffer = List.filled(piece_bytes, u8(0))
   for at in order {
-    outcomes[at] = attempt(work[at], survey.tree, edit handles, out, edit buffer)
+    outcomes[at] = attempt(work[at], survey, edit handles, out, edit buffer)
   }
 
   out.end()
   List.filled_by(work.size, at => Attempt { work: work[at], outcome: outcomes[at] })
 }
 
-fn attempt(work: Work, tree: Tree, edit handles: Handles, out: Out, edit buffer: [u8]) -> Outcome {
+fn attempt(
+  work: Work,
+  survey: Survey,
+  edit handles: Handles,
+  out: Out,
+  edit buffer: [u8],
+) -> Outcome {
   claim if result is :rescued { Out.save returned _ }
 
   // It reads no name but the work's.
   claim before disk.open_file(_, opened) { opened == work.name }
   claim before disk.link_target(_, opened) { opened == work.name }
 
-  (path, name) = (path_in_out(work), work.name)
-  var folders = path.split('/').list()
-  _ = folders.pop()  // That's the name.
+  (tree, name, top) = (survey.tree, work.name, folder_in_out(work.level))
+  folders = [top[..]] + survey.paths.folders_to(work.path)
 
   handles.in_folder(tree, work.folder, from => {
     {
@@ -81,7 +86,8 @@ fn attempt(work: Work, tree: Tree, edit handles: Handles, out: Out, edit buffer:
   }
 }
 
-pub fn path_in_out(work: Work) -> Text { "level-{work.level}/{work.path}" }
+// A level's work is saved in this folder, at the paths that it has in the level.
+pub fn folder_in_out(level: Size) -> Text { "level-{level}" }
 
 fn copy_file(from: OpenFile, name: Str, stamp: Stamp, out: Out, folders: [Str], edit buffer: [u8]) {
   // Every piece comes from the file as the survey saw it.

@@ -1,5 +1,5 @@
 // Decides which files --skip takes. It goes by names alone, and only once the levels are known.
-import ./nesting { Level, is_nest_of }
+import ./nesting { Level, have_their_routes, is_nest_of }
 import ./starts { Starts, is_start, is_unentered_start }
 import ./tree { FolderId, Tree }
 
@@ -35,7 +35,7 @@ pub spec fn Skips.is_of(self, tree: Tree, levels: [Level]) -> Bool {
 }
 
 pub fn Skips.find(tree: Tree, levels: [Level], names: Set<Text>) -> Skips {
-  proved require is_nest_of(tree, levels)
+  proved require is_nest_of(tree, levels), have_their_routes(tree, levels)
 
   claim result.is_of(tree, levels) and identical(result.names, names)
 

@@ -78,14 +78,14 @@ test "the names that lead to a backup skip nothing in it, whether or not it's a 
   levels = nesting.find_levels(tree_of(words, denied)).levels
   var tops = List<Text>()
   for level in levels {
-    tops.push(if level.outer is some(outer) { "{tops[outer]}{level.route}/" } else { "" })
+    tops.push(if level.outer is some(outer) { "{tops[outer]}{level.route.join("/")}/" } else { "" })
   }
 
   expected = paths.filter(path => {
     number = tops.find_last_where(top => path.starts_with(top)) else panic("level 0 has it")
     whole = if kinds.get(path) is some(:locked_folder) { "{path}/" } else { path }
     var rest = whole.trim_prefix(tops[number])
-    while rest.strip_prefix("{levels[number].route}/") is some(after) { rest = after }
+    while rest.strip_prefix("{levels[number].route.join("/")}/") is some(after) { rest = after }
     rest.split('/').has(skipped.name)
   })
 

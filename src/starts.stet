@@ -1,7 +1,7 @@
 // Finds the starts: the folders where a path begins, as --skip sees it. Each level's top is one. So
 // is a folder at that level's own route, once or several times over, since it may be an early
 // backup that wasn't taken for a level.
-import ./nesting { Level, is_nest_of, owns }
+import ./nesting { Level, have_their_routes, is_nest_of, owns }
 import ./tree { FolderId, Tree, within_is_deeper }
 
 // The names on the way down to folder `inner` from folder `outer`.
@@ -46,7 +46,7 @@ pub spec fn is_unentered_start(tree: Tree, levels: [Level], id: FolderId, name: 
 pub data Starts { folders: Set<FolderId>, unentered: Set<(FolderId, Text)> }
 
 pub fn Starts.find(tree: Tree, levels: [Level]) -> Starts {
-  proved require is_nest_of(tree, levels)
+  proved require is_nest_of(tree, levels), have_their_routes(tree, levels)
 
   claim every id: FolderId, _ in tree.folders {
     result.folders.has(id) == is_start(tree, levels, id)
@@ -58,8 +58,8 @@ pub fn Starts.find(tree: Tree, levels: [Level]) -> Starts {
     }
   }
 
-  routes = levels.map(level => names_of_route(tree, levels, level))
-  on_routes = folders_on_routes(tree, levels, routes)
+  prove every level in levels { level.route == route_of(tree, levels, level) }
+  on_routes = folders_on_routes(tree, levels)
   var starts = Starts { folders: Set(), unentered: Set() }
   for id: FolderId, folder in tree.folders {
     invariant every done: FolderId {
@@ -74,7 +74,8 @@ pub fn Starts.find(tree: Tree, levels: [Level]) -> Starts {
     }
 
     number = on_routes.get(id) else continue
-    (route, steps) = (routes[number], folder.depth - tree.folders[levels[number].root].depth)
+    level = levels[number]
+    (route, steps) = (level.route, folder.depth - tree.folders[level.root].depth)
     if route.is_empty() or steps % route.size == 0 { starts.folders.add(id) }
     name = next_name(route, steps) else continue
     if (steps + 1) % route.size == 0 and folder.has_unentered(name) {
@@ -85,36 +86,21 @@ pub fn Starts.find(tree: Tree, levels: [Level]) -> Starts {
   starts
 }
 
-fn names_of_route(tree: Tree, levels: [Level], level: Level) -> List<Str> {
-  claim result == route_of(tree, levels, level)
-
-  outer = level.outer else return []
-  var names = List<Str>(), at = level.root
-  while tree.folders[at].depth > tree.folders[levels[outer].root].depth {
-    invariant tree.names_to(level.root) == tree.names_to(at) + names.reversed()
-
-    names.push(tree.folders[at].name)
-    at = tree.parent_of(at)
-  }
-
-  names.reversed()
-}
-
 // Returns the name that comes after so many steps, in a path that follows `route`.
-fn next_name(route: [Str], steps: Int) -> Str? {
+fn next_name(route: [Text], steps: Int) -> Str? {
   if route.is_empty() { none } else { route[steps % route.size] }
 }
 
 // Returns the folders whose path follows the route of their level, each with that level's number.
-fn folders_on_routes(tree: Tree, levels: [Level], routes: [List<Str>]) -> Map<FolderId, Size> {
-  proved require is_nest_of(tree, levels), routes.size == levels.size
+fn folders_on_routes(tree: Tree, levels: [Level]) -> Map<FolderId, Size> {
+  proved require is_nest_of(tree, levels)
 
   claim every _, number in result { number < levels.size }
   claim every id: FolderId, _ in tree.folders {
     every number, level in levels {
       (result.get(id) == number)
         == (owns(tree, levels, number, id)
-          and follows(names_between(tree, level.root, id), routes[number]))
+          and follows(names_between(tree, level.root, id), level.route))
     }
   }
 
@@ -127,7 +113,7 @@ fn folders_on_routes(tree: Tree, levels: [Level], routes: [List<Str>]) -> Map<Fo
         if Int(done) < Int(id) {
           (found.get(done) == number)
             == (owns(tree, levels, number, done)
-              and follows(names_between(tree, level.root, done), routes[number]))
+              and follows(names_between(tree, level.root, done), level.route))
         }
       }
     }
@@ -138,17 +124,15 @@ fn folders_on_routes(tree: Tree, levels: [Level], routes: [List<Str>]) -> Map<Fo
       }
     }
 
-    prove every number, level in levels {
-      goes_on_from_parent(tree, level.root, id, routes[number])
-    } by {
-      follows_one_more(tree, level.root, id, routes[number])
+    prove every level in levels { goes_on_from_parent(tree, level.root, id, level.route) } by {
+      follows_one_more(tree, level.root, id, level.route)
     }
 
     if tops.get(id) is some(number) {
       found[id] = number
     } else if found.get(tree.parent_of(id)) is some(number) {
       steps = folder.depth - 1 - tree.folders[levels[number].root].depth
-      if next_name(routes[number], steps) == folder.name[..] { found[id] = number }
+      if next_name(levels[number].route, steps) == folder.name[..] { found[id] = number }
     }
   }
 

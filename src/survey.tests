@@ -43,7 +43,7 @@ test "a nest's verdicts and versions match a plain model" (
 
   var listed = 0
   for history in versions.histories_of(found, versions.homes_of(found)) {
-    path = found.paths.text(history.path)
+    path = found.paths.names(history.path).join("/")
     for version in history.versions {
       (_, text) = levels[version.levels[0]].files().first_where(((each, _)) => each == path)
         else panic("the level has no such file")
@@ -52,7 +52,8 @@ test "a nest's verdicts and versions match a plain model" (
       }
 
       expect expected[version.kept.level] is :kept and version.kept.level <= version.levels[0]
-      expect levels[version.kept.level].files().has((found.paths.text(version.kept.path), text))
+      expect levels[version.kept.level].files()
+        .has((found.paths.names(version.kept.path).join("/"), text))
       listed += version.levels.size
     }
   }
@@ -64,7 +65,9 @@ test "a nest's verdicts and versions match a plain model" (
 fn expect_nothing_lost(found: Survey, words: Str) {
   var roots = List<Text>()
   for level in found.nest.levels {
-    roots.push(if level.outer is some(outer) { "{roots[outer]}{level.route}/" } else { "" })
+    roots.push(
+      if level.outer is some(outer) { "{roots[outer]}{level.route.join("/")}/" } else { "" }
+    )
   }
 
   var left = Set<Text>(), all = Set<Text>()

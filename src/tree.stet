@@ -231,9 +231,9 @@ pub spec fn Tree.names_to(self, id: FolderId) -> [Str] {
 }
 
 // Whether `route` is the path down to `inner` from `outer`, which is above it.
-pub spec fn Tree.is_route(self, route: Str, outer: FolderId, inner: FolderId) -> Bool {
+pub spec fn Tree.is_route(self, route: [Str], outer: FolderId, inner: FolderId) -> Bool {
   (above, names) = (@names_to(outer), @names_to(inner))
-  above.size <= names.size and route == names[above.size..].join("/")
+  above.size <= names.size and route == names[above.size..]
 }
 
 pub proof fn one_name_per_step(tree: Tree, id: FolderId) {

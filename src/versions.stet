@@ -4,7 +4,7 @@ import ./nesting { owns }
 import ./paths { PathId }
 import ./survey { OwnFile, Survey }
 import ./tree { ContentId, FolderId }
-import ./wording { shown }
+import ./wording { shown_path }
 
 pub data Place { level: Size, path: PathId }
 
@@ -57,7 +57,7 @@ pub fn homes_of(survey: Survey) -> Map<ContentId, Home> {
 }
 
 // A file with no copy higher up. It's `name` in `folder`, at `path` from the top of its level.
-pub data Work { level: Size, path: Text, folder: FolderId, name: Text, content: ContentId }
+pub data Work { level: Size, path: PathId, folder: FolderId, name: Text, content: ContentId }
 
 // Whether a backup has this file, it isn't skipped, and any copies higher up are.
 pub spec fn is_work(survey: Survey, level: Int, id: FolderId, name: Text) -> Bool {
@@ -124,8 +124,9 @@ fn work_in(survey: Survey, homes: Map<ContentId, Home>, level: Size) -> List<Wor
 
     // All of level 0 has no copy higher up, so only what no backup has is worth a line.
     if home.place.level != level or (level == 0 and home.is_in_other_levels) { continue }
-    (path, name) = (survey.paths.text(own.path), survey.paths.last_name(own.path))
-    found.push((shown(path), Work { level, path, folder: own.folder, name, content }))
+    name = survey.paths.last_name(own.path)
+    work = Work { level, path: own.path, folder: own.folder, name, content }
+    found.push((shown_path(survey.paths.names(own.path)), work))
   }
 
   found.sort_by(((printed, _)) => printed[..])
@@ -137,7 +138,7 @@ fn work_in(survey: Survey, homes: Map<ContentId, Home>, level: Size) -> List<Wor
 pub fn work_beside_copies(survey: Survey) -> List<PathId> {
   var backup_folders = Set<Text>()
   for level in survey.nest.levels {
-    if level.outer == 0 and level.route.cut('/') is (first, some(_)) { backup_folders.add(first) }
+    if level.outer == 0 and level.route.size > 1 { backup_folders.add(level.route[0]) }
   }
 
   is_beside = survey.paths.are_inside(backup_folders)

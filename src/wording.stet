@@ -2,11 +2,12 @@
 import system
 import unicode
 
-// Spells a name or a path so that it can't break a line or steer the terminal, and so that two
-// different names never look the same because of it.
-pub fn shown(path: Str) -> Text {
+// Spells a path so that it can't break a line or steer the terminal, and so that two different
+// names never look the same because of it.
+pub fn shown_path(names: [Str]) -> Text {
   var text = ""
-  for name in path.split('/') {
+  for at, name in names {
+    if at > 0 { text.push('/') }
     (before, rest) = unicode.split_prefix_where(name, is_blank)
     (middle, after) = unicode.split_suffix_where(rest, is_blank)
     add_bytes(edit text, before)
@@ -21,12 +22,13 @@ pub fn shown(path: Str) -> Text {
     }
 
     add_bytes(edit text, after)
-    text.push('/')
   }
 
-  _ = text.pop()  // No slash follows the last name.
   text
 }
+
+// The same for a path that the system gave as text, which a link's target is.
+pub fn shown(path: Str) -> Text { shown_path(path.split('/').list()) }
 
 fn add_bytes(edit text: Text, bytes: [u8]) {
   for byte in bytes { text.add(`\x` + byte.hex(2)) }

@@ -12,6 +12,7 @@ spec fn is_numbering(
     and numbers.get(0) == 0
     and levels.size > 0
     and levels[0].outer is none
+    and levels[0].route.is_empty()
     and (every at, number in numbers {
       at < candidates.size and number < levels.size and levels[number].root == candidates[at].root
     })
@@ -39,9 +40,7 @@ proof fn levels_keep_their_places(
   require are_in_place(tree, candidates), is_numbering(candidates, is_copy, numbers, levels)
 
   claim is_nest_of(tree, levels)
-  claim every level in levels {
-    if level.outer is some(outer) { tree.is_route(level.route, levels[outer].root, level.root) }
-  }
+  claim have_their_routes(tree, levels)
 }
 
 proof fn levels_keep_their_evidence(
