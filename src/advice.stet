@@ -2,7 +2,8 @@
 import ./doubt { is_doubtful }
 import ./nesting { owns }
 import ./rescue { Attempt }
-import ./survey { Survey, is_skipped_or_not }
+import ./status { Held, Status }
+import ./survey { Survey }
 import ./tree { ContentId, File, FolderId }
 
 pub type Advice = keep | keep_for_skipped(may_be_in_use: Bool) | check_first | safe
@@ -11,19 +12,16 @@ spec fn was_rescued(attempts: [Attempt], content: ContentId) -> Bool {
   any each in attempts { each.outcome is :rescued and each.work.content == content }
 }
 
-// Whether a file was compared, and has a copy in level 0 or among what was rescued. Only a skipped
-// file may have a skipped one as that copy.
-spec fn is_saved(survey: Survey, attempts: [Attempt], file: File, is_skipped: Bool) -> Bool {
+// Whether such a file was compared, and has a copy in level 0 or among what was rescued.
+spec fn is_saved(survey: Survey, attempts: [Attempt], file: File, status: Status) -> Bool {
   file is :compared(content)
-    and (survey.level_has_as(0, file, false)
-      or was_rescued(attempts, content)
-      or (is_skipped and survey.level_has_as(0, file, true)))
+    and (was_rescued(attempts, content) or survey.level_has_copy(0, file, status))
 }
 
-// Whether this folder itself has a file that isn't saved, among its skipped files or the others.
-spec fn lacks_a_copy(survey: Survey, attempts: [Attempt], id: FolderId, is_skipped: Bool) -> Bool {
+// Whether this folder itself has a file with that status that isn't saved.
+spec fn lacks_a_copy(survey: Survey, attempts: [Attempt], id: FolderId, status: Status) -> Bool {
   Int(id) < survey.tree.folders.size and any name, file in survey.tree.folders[id].files {
-    survey.skips.takes(id, name) == is_skipped and not is_saved(survey, attempts, file, is_skipped)
+    survey.skips.status_of(id, name) == status and not is_saved(survey, attempts, file, status)
   }
 }
 
@@ -34,7 +32,7 @@ spec fn has_unreadable(attempts: [Attempt], id: FolderId) -> Bool {
 // Whether this folder itself has a file that's neither skipped nor saved, or that the rescue
 // couldn't read.
 spec fn has_unsaved_work(survey: Survey, attempts: [Attempt], id: FolderId) -> Bool {
-  lacks_a_copy(survey, attempts, id, false) or has_unreadable(attempts, id)
+  lacks_a_copy(survey, attempts, id, :unskipped) or has_unreadable(attempts, id)
 }
 
 // Whether a folder goes if someone removes every level that's called safe.
@@ -44,18 +42,10 @@ spec fn goes(survey: Survey, advice: [Advice], id: FolderId) -> Bool {
   }
 }
 
-spec fn stays(survey: Survey, advice: [Advice], file: File) -> Bool {
+spec fn a_copy_stays(survey: Survey, advice: [Advice], file: File, status: Status) -> Bool {
   any id: FolderId {
     owns(survey.tree, survey.nest.levels, 0, id)
-      and survey.tree.has(id, file)
-      and not goes(survey, advice, id)
-  }
-}
-
-spec fn stays_unskipped(survey: Survey, advice: [Advice], file: File) -> Bool {
-  any id: FolderId {
-    owns(survey.tree, survey.nest.levels, 0, id)
-      and survey.has_as(id, file, false)
+      and survey.has_copy(id, file, status)
       and not goes(survey, advice, id)
   }
 }
@@ -73,7 +63,7 @@ pub fn advise(survey: Survey, attempts: [Attempt]) -> List<Advice> {
   claim every number, level in survey.nest.levels {
     (result[number] is :keep_for_skipped(_))
       == (result[number] is not :keep and any id: FolderId {
-        survey.tree.is_within(id, level.root) and lacks_a_copy(survey, attempts, id, true)
+        survey.tree.is_within(id, level.root) and lacks_a_copy(survey, attempts, id, :skipped)
       })
   }
 
@@ -84,21 +74,14 @@ pub fn advise(survey: Survey, attempts: [Attempt]) -> List<Advice> {
   }
 
   // The harm: with all that's called safe removed at once, each file that went is still somewhere.
+  // One that isn't skipped is, even if all the skipped files are cleared out too.
   claim every id: FolderId {
     every file: File {
-      if survey.tree.has(id, file) and goes(survey, result, id) {
-        file is :compared(content)
-          and (was_rescued(attempts, content) or stays(survey, result, file))
-      }
-    }
-  }
-
-  // What isn't skipped is still somewhere even if all the skipped files are cleared out too.
-  claim every id: FolderId {
-    every file: File {
-      if survey.has_as(id, file, false) and goes(survey, result, id) {
-        file is :compared(content)
-          and (was_rescued(attempts, content) or stays_unskipped(survey, result, file))
+      every status: Status {
+        if survey.has(id, file, status) and goes(survey, result, id) {
+          file is :compared(content)
+            and (was_rescued(attempts, content) or a_copy_stays(survey, result, file, status))
+        }
       }
     }
   }
@@ -109,9 +92,9 @@ pub fn advise(survey: Survey, attempts: [Attempt]) -> List<Advice> {
       every file: File {
         if result[number] is :keep_for_skipped(_)
             and survey.tree.is_within(id, level.root)
-            and survey.has_as(id, file, false) {
+            and survey.has(id, file, :unskipped) {
           file is :compared(content)
-            and (was_rescued(attempts, content) or survey.level_has_as(0, file, false))
+            and (was_rescued(attempts, content) or survey.level_has(0, file, :unskipped))
         }
       }
     }
@@ -119,10 +102,10 @@ pub fn advise(survey: Survey, attempts: [Attempt]) -> List<Advice> {
 
   with_work = survey.tree.folders_around(folders_with_unsaved_work(survey, attempts))
   with_skipped =
-    survey.tree.folders_around(folders_lacking_a_copy(survey, attempts, is_skipped: true).keys())
+    survey.tree.folders_around(folders_lacking_a_copy(survey, attempts, :skipped).keys())
   prove every outer: FolderId {
     with_skipped.has(outer) == any id: FolderId {
-      survey.tree.is_within(id, outer) and lacks_a_copy(survey, attempts, id, true)
+      survey.tree.is_within(id, outer) and lacks_a_copy(survey, attempts, id, :skipped)
     }
   }
 
@@ -152,9 +135,10 @@ pub fn advise(survey: Survey, attempts: [Attempt]) -> List<Advice> {
     if owns(survey.tree, survey.nest.levels, 0, id) { not goes(survey, advice, id) }
   }
 
-  proof is_skipped_or_not(survey)
   prove every file: File {
-    if survey.level_has(0, file) { stays(survey, advice, file) }
+    every status: Status {
+      if survey.level_has_copy(0, file, status) { a_copy_stays(survey, advice, file, status) }
+    }
   }
 
   advice
@@ -163,13 +147,13 @@ pub fn advise(survey: Survey, attempts: [Attempt]) -> List<Advice> {
 fn folders_with_unsaved_work(survey: Survey, attempts: [Attempt]) -> List<FolderId> {
   claim every id: FolderId { result.has(id) == has_unsaved_work(survey, attempts, id) }
 
-  var found = folders_lacking_a_copy(survey, attempts, is_skipped: false)
+  var found = folders_lacking_a_copy(survey, attempts, :unskipped)
 
   // Such a file may have new bytes by now, so a twin that was rescued is no copy of it.
   for at, each in attempts {
     invariant every id: FolderId {
       found.has(id)
-        == (lacks_a_copy(survey, attempts, id, false) or has_unreadable(attempts[..at], id))
+        == (lacks_a_copy(survey, attempts, id, :unskipped) or has_unreadable(attempts[..at], id))
     }
 
     if each.outcome is :unreadable(_) { found.add(each.work.folder) }
@@ -178,23 +162,19 @@ fn folders_with_unsaved_work(survey: Survey, attempts: [Attempt]) -> List<Folder
   found.keys()
 }
 
-fn folders_lacking_a_copy(survey: Survey, attempts: [Attempt], is_skipped: Bool) -> Set<FolderId> {
-  claim every id: FolderId {
-    result.has(id) == lacks_a_copy(survey, attempts, id, is_skipped)
-  }
+fn folders_lacking_a_copy(survey: Survey, attempts: [Attempt], status: Status) -> Set<FolderId> {
+  claim every id: FolderId { result.has(id) == lacks_a_copy(survey, attempts, id, status) }
 
-  var saved = saved_contents(survey, attempts)
-  if is_skipped { saved.add_all(survey.project_contents(is_skipped: true)) }
-
+  saved = saved_files(survey, attempts)
   var found = Set<FolderId>()
   for id: FolderId, folder in survey.tree.folders {
     invariant every done: FolderId {
-      found.has(done) == (Int(done) < Int(id) and lacks_a_copy(survey, attempts, done, is_skipped))
+      found.has(done) == (Int(done) < Int(id) and lacks_a_copy(survey, attempts, done, status))
     }
 
     is_all_saved = folder.files.all((name, file) => {
-      survey.skips.takes(id, name) != is_skipped
-        or (file is :compared(content) and saved.has(content))
+      survey.skips.status_of(id, name) != status
+        or (file is :compared(content) and Held { content, status }.has_copy_in(saved))
     })
 
     if not is_all_saved { found.add(id) }
@@ -203,14 +183,18 @@ fn folders_lacking_a_copy(survey: Survey, attempts: [Attempt], is_skipped: Bool)
   found
 }
 
-fn saved_contents(survey: Survey, attempts: [Attempt]) -> Set<ContentId> {
-  claim every content: ContentId {
-    result.has(content) == is_saved(survey, attempts, :compared(content), false)
+// Returns level 0's files, and those that were rescued.
+fn saved_files(survey: Survey, attempts: [Attempt]) -> Set<Held> {
+  claim every file: Held {
+    (any each in result { each.is_copy_of(file) })
+      == is_saved(survey, attempts, :compared(file.content), file.status)
   }
 
-  var saved = survey.project_contents(is_skipped: false)
+  var saved = survey.project_files()
   for each in attempts {
-    if each.outcome is :rescued { saved.add(each.work.content) }
+    if each.outcome is :rescued {
+      saved.add(Held { content: each.work.content, status: :unskipped })
+    }
   }
 
   saved

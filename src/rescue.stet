@@ -21,7 +21,9 @@ pub data Attempt { work: Work, outcome: Outcome }
 pub fn rescue(survey: Survey, edit handles: Handles, out: Out) -> List<Attempt> {
   // No skipped file is copied.
   claim never uses files except [attempt, Out.end]
-  claim before attempt(work, _, _, _, _) { not survey.skips.takes(work.folder, work.name) }
+  claim before attempt(work, _, _, _, _) {
+    survey.skips.status_of(work.folder, work.name) is :unskipped
+  }
 
   // Whatever is skipped, all other work is accounted for.
   claim every level in 0..survey.files.size {

@@ -1,6 +1,7 @@
 // Decides which files --skip takes. It goes by names alone, and only once the levels are known.
 import ./nesting { Level, have_their_routes, is_nest_of }
 import ./starts { Starts, is_start, is_unentered_start }
+import ./status { Status }
 import ./tree { FolderId, Tree }
 
 // Whether folder `outer` is on the path to folder `id` from the nearest start around `id`. That
@@ -27,7 +28,7 @@ pub type Skips { pub readonly names: Set<Text>, folders: Set<FolderId>, starts: 
 pub spec fn Skips.is_of(self, tree: Tree, levels: [Level]) -> Bool {
   every id: FolderId, _ in tree.folders {
     every name: Text {
-      @takes(id, name)
+      (@status_of(id, name) is :skipped)
         == ((@names.has(name) or is_skipped_folder(tree, levels, @names, id))
           and not is_unentered_start(tree, levels, id, name))
     }
@@ -61,6 +62,7 @@ pub fn Skips.find(tree: Tree, levels: [Level], names: Set<Text>) -> Skips {
   Skips { names, folders, starts }
 }
 
-pub fn Skips.takes(self, folder: FolderId, name: Text) -> Bool {
-  (@names.has(name) or @folders.has(folder)) and not @starts.unentered.has((folder, name))
+pub fn Skips.status_of(self, folder: FolderId, name: Text) -> Status {
+  is_named = @names.has(name) or @folders.has(folder)
+  if is_named and not @starts.unentered.has((folder, name)) { :skipped } else { :unskipped }
 }

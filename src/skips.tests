@@ -9,7 +9,7 @@ fn skipped_in(words: Str, names: [Text], denied: [Text] = []) -> List<Text> {
   for id: FolderId, folder in found.folders {
     path = if folder.parent is some(parent) { "{paths[Int(parent)]}{folder.name}/" } else { "" }
     for name, _ in folder.files {
-      if skips.takes(id, name) { skipped.push(path + name) }
+      if skips.status_of(id, name) is :skipped { skipped.push(path + name) }
     }
 
     paths.push(path)

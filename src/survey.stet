@@ -3,16 +3,17 @@ import ./doubt
 import ./nesting { Level, Nest, is_nest_of, owns }
 import ./paths { PathId, Paths }
 import ./skips { Skips }
+import ./status { Held, Status }
 import ./tree { ContentId, File, FolderId, Tree }
 import ./verdicts { Holdings, Verdict }
 
 part proofs/survey
 
-pub data OwnFile { folder: FolderId, path: PathId, file: File, is_skipped: Bool }
+pub data OwnFile { folder: FolderId, path: PathId, file: File, status: Status }
 
 // Returns what a file holds, if that can be work: it was compared, and it isn't skipped.
 pub fn OwnFile.work(self) -> ContentId? {
-  if @file is :compared(content) and not @is_skipped { content } else { none }
+  if @file is :compared(content) and @status is :unskipped { content } else { none }
 }
 
 // The lists have an item for each level.
@@ -35,53 +36,55 @@ pub type Survey {
     doubted == doubt.is_doubtful(@tree, @nest.levels, number)
   }
 
-// Whether a folder that's part of level `number` has such a file.
-pub spec fn Survey.level_has(self, number: Int, file: File) -> Bool {
-  any id: FolderId {
-    owns(@tree, @nest.levels, number, id) and @tree.has(id, file)
-  }
-}
-
-// Whether this folder itself has such a file that's skipped, or one that isn't.
-pub spec fn Survey.has_as(self, id: FolderId, file: File, is_skipped: Bool) -> Bool {
+// Whether this folder itself has such a file, with that status.
+pub spec fn Survey.has(self, id: FolderId, file: File, status: Status) -> Bool {
   Int(id) < @tree.folders.size and any name, each in @tree.folders[id].files {
-    each == file and @skips.takes(id, name) == is_skipped
+    each == file and @skips.status_of(id, name) == status
   }
 }
 
-pub spec fn Survey.level_has_as(self, number: Int, file: File, is_skipped: Bool) -> Bool {
+// Whether it has a copy that such a file may rely on. One that wasn't compared has none.
+pub spec fn Survey.has_copy(self, id: FolderId, file: File, status: Status) -> Bool {
+  file is :compared(_) and any its: Status { its.serves(status) and @has(id, file, its) }
+}
+
+pub spec fn Survey.level_has(self, number: Int, file: File, status: Status) -> Bool {
   any id: FolderId {
-    owns(@tree, @nest.levels, number, id) and @has_as(id, file, is_skipped)
+    owns(@tree, @nest.levels, number, id) and @has(id, file, status)
   }
 }
 
-spec fn Survey.has_kept_copy_above(self, number: Int, file: File) -> Bool {
-  file is :compared(_) and any higher in 0..min(number, @verdicts.size) {
-    @verdicts[higher] is :kept and @level_has(higher, file)
+pub spec fn Survey.level_has_copy(self, number: Int, file: File, status: Status) -> Bool {
+  any id: FolderId {
+    owns(@tree, @nest.levels, number, id) and @has_copy(id, file, status)
   }
 }
 
-spec fn Survey.has_kept_unskipped_copy_above(self, number: Int, file: File) -> Bool {
-  any higher in 0..min(number, @verdicts.size) {
-    @verdicts[higher] is :kept and @level_has_as(higher, file, false)
-  }
+// Whether no level higher up has a copy of such a file.
+pub spec fn Survey.is_new_at(self, number: Int, file: File, status: Status) -> Bool {
+  every higher in 0..number { not @level_has_copy(higher, file, status) }
 }
 
-// Whether no level higher up has such a file, unless it's skipped there.
-pub spec fn Survey.is_new_at(self, number: Int, file: File) -> Bool {
-  every higher in 0..number { not @level_has_as(higher, file, false) }
-}
-
-// Whether a level has something that wasn't compared, or that's nowhere higher up. For a file that
-// isn't skipped, a skipped copy doesn't count.
+// Whether a level has a file with no copy higher up.
 spec fn Survey.is_needed(self, number: Int) -> Bool {
-  (any file: File {
-    @level_has(number, file)
-      and (file is :unchecked(_) or every higher in 0..number { not @level_has(higher, file) })
-  })
-    or any file: File {
-      @level_has_as(number, file, false) and @is_new_at(number, file)
+  any file: File {
+    any status: Status {
+      @level_has(number, file, status) and @is_new_at(number, file, status)
     }
+  }
+}
+
+// Whether each of a level's files has a copy in a kept level higher up.
+spec fn Survey.is_covered(self, number: Int) -> Bool {
+  every file: File {
+    every status: Status {
+      if @level_has(number, file, status) {
+        any higher in 0..min(number, @verdicts.size) {
+          @verdicts[higher] is :kept and @level_has_copy(higher, file, status)
+        }
+      }
+    }
+  }
 }
 
 // Whether a folder's files go if someone removes all that the survey allows: the redundant levels'
@@ -93,29 +96,18 @@ spec fn Survey.gives_up(self, id: FolderId) -> Bool {
   }
 }
 
-spec fn Survey.leaves(self, file: File) -> Bool {
-  any id: FolderId { @tree.has(id, file) and not @gives_up(id) }
+spec fn Survey.leaves_a_copy(self, file: File, status: Status) -> Bool {
+  any id: FolderId { @has_copy(id, file, status) and not @gives_up(id) }
 }
 
-spec fn Survey.leaves_unskipped(self, file: File) -> Bool {
-  any id: FolderId { @has_as(id, file, false) and not @gives_up(id) }
-}
-
-// Whether each file that may go was compared, and has a copy that stays.
+// Whether each file that may go has a copy that stays. If the file isn't skipped, nor is that copy,
+// so it stays even if all the skipped files are cleared out too.
 spec fn Survey.loses_nothing(self) -> Bool {
   every id: FolderId {
     every file: File {
-      if @tree.has(id, file) and @gives_up(id) { file is :compared(_) and @leaves(file) }
-    }
-  }
-}
-
-// Whether each file that may go, and isn't skipped, has a copy that stays even if all the skipped
-// files are cleared out too.
-spec fn Survey.relies_on_nothing_skipped(self) -> Bool {
-  every id: FolderId {
-    every file: File {
-      if @has_as(id, file, false) and @gives_up(id) { @leaves_unskipped(file) }
+      every status: Status {
+        if @has(id, file, status) and @gives_up(id) { @leaves_a_copy(file, status) }
+      }
     }
   }
 }
@@ -136,11 +128,7 @@ pub fn Survey.of(take tree: Tree, skipped_names: Set<Text> = Set()) -> Survey {
 
   // Each file of a redundant level has a copy in a kept level higher up.
   claim every number, verdict in result.verdicts {
-    if verdict is :redundant {
-      number > 0 and every file: File {
-        if result.level_has(number, file) { result.has_kept_copy_above(number, file) }
-      }
-    }
+    if verdict is :redundant { number > 0 and result.is_covered(number) }
   }
 
   // No level is kept without a reason.
@@ -158,7 +146,6 @@ pub fn Survey.of(take tree: Tree, skipped_names: Set<Text> = Set()) -> Survey {
   }
 
   claim result.loses_nothing()
-  claim result.relies_on_nothing_skipped()
 
   nest = nesting.find_levels(tree)
   skips = Skips.find(tree, nest.levels, skipped_names)
@@ -177,45 +164,26 @@ pub fn Survey.of(take tree: Tree, skipped_names: Set<Text> = Set()) -> Survey {
   }
 
   prove every number, verdict in survey.verdicts {
-    every file: File {
-      if verdict is :redundant {
-        (not survey.level_has(number, file) or survey.has_kept_copy_above(number, file))
-          and (not survey.level_has_as(number, file, false)
-            or survey.has_kept_unskipped_copy_above(number, file))
-      }
-    }
+    if verdict is :redundant { survey.is_covered(number) }
   } by {
-    copies_are_kept(survey, holdings, number, file)
+    copies_are_kept(survey, holdings, number)
   }
 
   proof nothing_is_lost(survey)
-  proof nothing_skipped_is_relied_on(survey)
   survey
 }
 
 // Whether every file that isn't skipped was compared.
 pub fn Survey.is_complete(self) -> Bool {
-  @files.all(level => level.all(own => own.is_skipped or own.file is :compared(_)))
+  @files.all(level => level.all(own => own.status is :skipped or own.file is :compared(_)))
 }
 
-// Returns what level 0 holds in its skipped files, or in the others.
-pub fn Survey.project_contents(self, is_skipped: Bool) -> Set<ContentId> {
-  claim every content: ContentId {
-    result.has(content) == @level_has_as(0, :compared(content), is_skipped)
+pub fn Survey.project_files(self) -> Set<Held> {
+  claim every held: Held {
+    result.has(held) == @level_has(0, :compared(held.content), held.status)
   }
 
-  var contents = Set<ContentId>()
-  for at, own in @files[0] {
-    invariant every content: ContentId {
-      contents.has(content) == any each in @files[0][..at] {
-        each.file == :compared(content) and each.is_skipped == is_skipped
-      }
-    }
-
-    if own.is_skipped == is_skipped and own.file is :compared(content) { contents.add(content) }
-  }
-
-  contents
+  Set.of(holdings_of(@nest.levels[0], @files[0]).files)
 }
 
 // Where a folder is: in which level, and at which path, or none if it's the level's top.
@@ -244,7 +212,7 @@ spec fn stands_for(tree: Tree, skips: Skips, paths: Paths, own: OwnFile, name: T
   paths.ends_with(own.path, name)
     and Int(own.folder) < tree.folders.size
     and tree.folders[own.folder].files.get(name) == own.file
-    and own.is_skipped == skips.takes(own.folder, name)
+    and own.status == skips.status_of(own.folder, name)
 }
 
 // Whether the levels list nothing but their own files, and all those of the first `count` folders.
@@ -344,7 +312,7 @@ fn share_out_files(
         folder: id,
         path: paths.id_of(position.path, name),
         file,
-        is_skipped: skips.takes(id, name),
+        status: skips.status_of(id, name),
       })
     }
   }
@@ -356,22 +324,11 @@ fn share_out_files(
 spec fn sums_up(holdings: Holdings, files: [OwnFile]) -> Bool {
   holdings.has_unchecked == (any own in files { own.file is :unchecked(_) })
     and (every own in files {
-      if own.file is :compared(content) {
-        if own.is_skipped {
-          holdings.skipped.has(Int(content))
-        } else {
-          holdings.contents.has(Int(content))
-        }
-      }
+      if own.file is :compared(content) { holdings.files.has(Held { content, status: own.status }) }
     })
-    and (every id in holdings.contents {
+    and every held in holdings.files {
       any own in files {
-        not own.is_skipped and own.file is :compared(content) and Int(content) == id
-      }
-    })
-    and every id in holdings.skipped {
-      any own in files {
-        own.is_skipped and own.file is :compared(content) and Int(content) == id
+        own.file == :compared(held.content) and own.status == held.status
       }
     }
 }
@@ -379,11 +336,10 @@ spec fn sums_up(holdings: Holdings, files: [OwnFile]) -> Bool {
 fn holdings_of(level: Level, files: [OwnFile]) -> Holdings {
   claim sums_up(result, files) and result.outer == level.outer
 
-  var holdings = Holdings { contents: [], has_unchecked: false, outer: level.outer }
+  var holdings = Holdings { files: [], has_unchecked: false, outer: level.outer }
   for own in files {
     match own.file {
-      :compared(content) if own.is_skipped => holdings.skipped.push(Int(content))
-      :compared(content) => holdings.contents.push(Int(content))
+      :compared(content) => holdings.files.push(Held { content, status: own.status })
       :unchecked(_) => holdings.has_unchecked = true
     }
   }

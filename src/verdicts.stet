@@ -1,10 +1,9 @@
 // Decides which levels are redundant. It sees only what each level holds, and no names.
+import ./status { Held }
 
 pub data Holdings {
-  // An id for each of the level's own files that was compared. Equal ids mean identical bytes.
-  // Those of the files that are skipped are in `skipped`, and the rest are in `contents`.
-  contents: List<Int>,
-  skipped: List<Int> = [],
+  // The level's own files that were compared.
+  files: List<Held>,
   has_unchecked: Bool,
   // The level that this one is directly inside.
   outer: Size?,
@@ -12,41 +11,30 @@ pub data Holdings {
 
 pub type Verdict = kept | redundant
 
-pub spec fn is_held_above(levels: [Holdings], number: Int, content: Int) -> Bool {
-  any above in 0..min(number, levels.size) { levels[above].contents.has(content) }
+pub spec fn Holdings.has_copy_of(self, file: Held) -> Bool {
+  any own in @files { own.is_copy_of(file) }
 }
 
-spec fn is_kept_above(levels: [Holdings], verdicts: [Verdict], number: Int, content: Int) -> Bool {
-  any above in 0..min(number, min(levels.size, verdicts.size)) {
-    verdicts[above] is :kept and levels[above].contents.has(content)
-  }
+pub spec fn has_copy_above(levels: [Holdings], number: Int, file: Held) -> Bool {
+  any above in 0..min(number, levels.size) { levels[above].has_copy_of(file) }
 }
 
-pub spec fn is_skipped_above(levels: [Holdings], number: Int, content: Int) -> Bool {
-  any above in 0..min(number, levels.size) { levels[above].skipped.has(content) }
-}
-
-spec fn is_kept_skipped_above(
+spec fn has_kept_copy_above(
   levels: [Holdings],
   verdicts: [Verdict],
   number: Int,
-  content: Int,
+  file: Held,
 ) -> Bool {
   any above in 0..min(number, min(levels.size, verdicts.size)) {
-    verdicts[above] is :kept and levels[above].skipped.has(content)
+    verdicts[above] is :kept and levels[above].has_copy_of(file)
   }
 }
 
-// Whether a level was read in full, and each of its files has a copy in a kept level above. Only a
-// skipped file may have a skipped one as that copy.
+// Whether a level was read in full, and each of its files has a copy in a kept level above.
 pub spec fn is_covered(levels: [Holdings], verdicts: [Verdict], number: Int) -> Bool {
   level = levels.get(number) else return false
   not level.has_unchecked
-    and (every content in level.contents { is_kept_above(levels, verdicts, number, content) })
-    and every content in level.skipped {
-      is_kept_above(levels, verdicts, number, content)
-        or is_kept_skipped_above(levels, verdicts, number, content)
-    }
+    and every file in level.files { has_kept_copy_above(levels, verdicts, number, file) }
 }
 
 // `levels` begins with the project itself, and goes from higher to lower.
@@ -62,55 +50,32 @@ pub fn judge(levels: [Holdings]) -> List<Verdict> {
     if result[number] is :kept {
       number == 0
         or level.has_unchecked
-        or (any content in level.contents { not is_held_above(levels, number, content) })
-        or any content in level.skipped {
-          not is_held_above(levels, number, content)
-            and not is_skipped_above(levels, number, content)
-        }
+        or any file in level.files { not has_copy_above(levels, number, file) }
     }
   }
 
   // The harm: throwing away every redundant level at once loses nothing.
   claim every level in levels {
-    every content in level.contents {
-      any number, verdict in result { verdict is :kept and levels[number].contents.has(content) }
+    every file in level.files {
+      any number, verdict in result { verdict is :kept and levels[number].has_copy_of(file) }
     }
   }
 
-  claim every level in levels {
-    every content in level.skipped {
-      any number, verdict in result {
-        verdict is :kept
-          and (levels[number].contents.has(content) or levels[number].skipped.has(content))
-      }
-    }
-  }
-
-  var verdicts = List<Verdict>(), saved = Set<Int>(), saved_skipped = Set<Int>()
+  var verdicts = List<Verdict>(), kept = Set<Held>()
   for number, level in levels {
     invariant verdicts.size == number
-    invariant every content in saved { is_kept_above(levels, verdicts, number, content) }
+    invariant every file in kept { has_kept_copy_above(levels, verdicts, number, file) }
     invariant every done in 0..number {
-      every content in levels[done].contents { saved.has(content) }
+      every file in levels[done].files {
+        any each in kept { each.is_copy_of(file) }
+      }
     }
 
-    invariant every content in saved_skipped {
-      is_kept_skipped_above(levels, verdicts, number, content)
-    }
-
-    invariant every done in 0..number {
-      every content in levels[done].skipped { saved.has(content) or saved_skipped.has(content) }
-    }
-
-    if number > 0
-        and not level.has_unchecked
-        and level.contents.all(each => saved.has(each))
-        and level.skipped.all(each => saved.has(each) or saved_skipped.has(each)) {
+    if number > 0 and not level.has_unchecked and level.files.all(file => file.has_copy_in(kept)) {
       verdicts.push(:redundant)
     } else {
       verdicts.push(:kept)
-      saved.extend(level.contents)
-      saved_skipped.extend(level.skipped)
+      kept.extend(level.files)
     }
   }
 

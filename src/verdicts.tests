@@ -1,7 +1,14 @@
+import ./status { Status }
+import ./tree { ContentId }
+
+fn files_with(contents: [Int], status: Status) -> List<Held> {
+  contents.map(content => Held { content: ContentId(content), status })
+}
+
 // Each level is directly inside the one before it.
 fn chain(contents: [List<Int>]) -> List<Holdings> {
   List.filled_by(contents.size, number => Holdings {
-    contents: contents[number],
+    files: files_with(contents[number], :unskipped),
     has_unchecked: false,
     outer: Size.of(number - 1),
   })
@@ -28,13 +35,13 @@ test "a level with something unchecked is kept" {
 
 test "a skipped file is no copy of one that isn't skipped" {
   var levels = chain([[1], [1, 2], [2]])
-  levels[0].skipped = [2]
+  levels[0].files += files_with([2], :skipped)
   expect judge(levels) == [:kept, :kept, :redundant]
 }
 
 test "a skipped file needs a copy too, which may be skipped or not" {
   var levels = chain([[1], [1], [1], [1]])
-  for number, content in [2, 1, 3, 3] { levels[number].skipped = [2, content] }
+  for number, content in [2, 1, 3, 3] { levels[number].files += files_with([2, content], :skipped) }
   expect judge(levels) == [:kept, :redundant, :kept, :redundant]
 }
 

@@ -20,7 +20,7 @@ pub data History { path: PathId, versions: List<Version> }
 // Whether each content's home is in a level that has it, in a file that isn't skipped.
 spec fn are_held(survey: Survey, homes: Map<ContentId, Home>) -> Bool {
   every content, home in homes {
-    survey.level_has_as(home.place.level, :compared(content), false)
+    survey.level_has(home.place.level, :compared(content), :unskipped)
   }
 }
 
@@ -65,8 +65,8 @@ pub spec fn is_work(survey: Survey, level: Int, id: FolderId, name: Text) -> Boo
     and Int(id) < survey.tree.folders.size
     and owns(survey.tree, survey.nest.levels, level, id)
     and survey.tree.folders[id].files.get(name) is some(:compared(content))
-    and not survey.skips.takes(id, name)
-    and survey.is_new_at(level, :compared(content))
+    and survey.skips.status_of(id, name) is :unskipped
+    and survey.is_new_at(level, :compared(content), :unskipped)
 }
 
 pub spec fn Work.is_at(self, level: Int, id: FolderId, name: Text) -> Bool {
@@ -77,7 +77,7 @@ pub spec fn Work.is_at(self, level: Int, id: FolderId, name: Text) -> Bool {
 pub fn unique_work(survey: Survey, homes: Map<ContentId, Home>) -> List<Work> {
   proved require are_homes_of(survey, homes)
 
-  claim every each in result { not survey.skips.takes(each.folder, each.name) }
+  claim every each in result { survey.skips.status_of(each.folder, each.name) is :unskipped }
 
   // Whatever is skipped, no other work is left out.
   claim every level in 0..survey.files.size {
@@ -99,7 +99,7 @@ pub fn unique_work(survey: Survey, homes: Map<ContentId, Home>) -> List<Work> {
 fn work_in(survey: Survey, homes: Map<ContentId, Home>, level: Size) -> List<Work> {
   proved require are_homes_of(survey, homes), level < survey.files.size
 
-  claim every each in result { not survey.skips.takes(each.folder, each.name) }
+  claim every each in result { survey.skips.status_of(each.folder, each.name) is :unskipped }
   claim every id: FolderId {
     every name: Text {
       if is_work(survey, level, id, name) {
@@ -110,7 +110,10 @@ fn work_in(survey: Survey, homes: Map<ContentId, Home>, level: Size) -> List<Wor
 
   var found = List<(Text, Work)>()
   for at, own in survey.files[level] {
-    invariant every each in found { not survey.skips.takes(each.1.folder, each.1.name) }
+    invariant every each in found {
+      survey.skips.status_of(each.1.folder, each.1.name) is :unskipped
+    }
+
     invariant every done in survey.files[level][..at] {
       every name: Text {
         if survey.paths.ends_with(done.path, name) and is_work(survey, level, done.folder, name) {
