@@ -1,5 +1,5 @@
 import ./rescue { Outcome }
-import ./samples { nested, tree_of }
+import ./samples { in_folder, nested, tree_of }
 import ./tree { Tree }
 import ./versions
 
@@ -23,7 +23,7 @@ test "work that wasn't rescued keeps each folder around it, and no other" {
 
 test "a redundant level is kept if its copy in another branch wasn't rescued" {
   older = "{ship} hull=tin"
-  found = tree_of(nested("mon", [ship, older]) + " " + nested("tue", ["", older]))
+  found = tree_of(nested("mon", [ship, older]) + " " + in_folder("tue", older))
   expect advice_after(found, [:rescued]) == [:safe, :safe]
   expect advice_after(found, [:unwritable(:full)]) == [:keep, :keep]
 }

@@ -4,7 +4,8 @@ import server/scenarios {
   CommandResult, main_host, read_file, run_command, start_command, write_file,
 }
 import ./nesting
-import ./samples { nested, put_ship, tree_of }
+import ./samples { Branch, branching_nest, in_folder, nested, put_ship, tops_of, tree_of }
+import ./sections { rows_under }
 
 fn with_ship(words: Str, scene: fn()) {
   scenarios.run(main, autostart: false, () => {
@@ -386,7 +387,7 @@ test "a refusal says why, and makes nothing" with scenarios {
 test "copies side by side each get a row, and what's beside them is still listed" with scenarios {
   project = "crew=crew hull=steel logo=logo readme=readme map=map backups/notes=notes"
   monday = nested("backups/monday", [project, "crew=crew hull=tin logo=logo readme=readme map=map"])
-  tuesday = nested("backups/tue", ["", "crew=few hull=tin logo=few readme=readme map=map"])
+  tuesday = in_folder("backups/tue", "crew=few hull=tin logo=few readme=readme map=map")
   with_ship("{monday} {tuesday}", () => {
     expected = """
       Found 16 files in 4 folders, 2 deep.
@@ -523,11 +524,6 @@ fn files_below(folder: Str) -> Map<Text, Text> {
   found
 }
 
-fn rows_under(text: Str, title: Str) -> List<Text> {
-  (_, some(rest)) = text.cut_text("\n{title}\n") else return []
-  rest.cut_text("\n\n").0.lines().map(line => line.words().list().join(" "))
-}
-
 // Pretends to remove every folder that the report calls safe, and expects every content to be left.
 fn expect_nothing_lost(text: Str) {
   safe = rows_under(text, "After the rescue")
@@ -548,7 +544,7 @@ fn two_backups() -> Text {
   same = "a=1 b=2 c=3"
   nested("mon", [same, "{same} hull=tin parts/twin=tin"])
     + " "
-    + nested("tue", ["", "{same} hull=tin"])
+    + in_folder("tue", "{same} hull=tin")
 }
 
 test "whichever system call fails, removing what a rescue calls safe loses nothing" with scenarios {
@@ -643,20 +639,12 @@ test "of two rescues to the same OUT, one is refused" with scenarios {
 type Route = daily | may
 type Material = steel | tin | oak | glass
 
-// A copy is put inside one of the levels that were made before it.
-data Copied { inside: u8, route: Route, hull: Material, keel: Material }
-type Copies = List<Copied> where 1 <= it.size <= 6
+// Each copy has a hull and a keel.
+type Copies = List<Branch<Route, [Material; 2]>> where 1 <= it.size <= 6
 
 test "a rescue of a branching nest matches a plain model" (copies: Copies, too_big: Material?)
     with scenarios {
-  var levels = Map<Text, [Material; 2]>.of_pairs([("", [:steel, :steel])])
-  for copied in copies {
-    levels["{levels.keys()[copied.inside % levels.size]}{copied.route}/"] = [
-      copied.hull,
-      copied.keel,
-    ]
-  }
-
+  levels = branching_nest([Material.steel, :steel], copies, route => route.name)
   var words = ""
   for at, materials in levels {
     words += "{at}a=1 {at}b=2 {at}c=3 "
@@ -856,8 +844,7 @@ type SkippedName = build | cache | parts | hull | daily | may
 
 // What a level has at each Spot.
 type Stock = [Material?; 4]
-data Stocked { inside: u8, route: Route, stock: Stock }
-type Stocks = List<Stocked> where 1 <= it.size <= 5
+type Stocks = List<Branch<Route, Stock>> where 1 <= it.size <= 5
 
 // Each level has enough of the same files to be recognized.
 fn texts_of(stock: Stock) -> Map<Text, Text> {
@@ -880,21 +867,13 @@ test "with any names skipped, a survey and a rescue match a plain model" (
   copies: Stocks,
   skipped: List<SkippedName>,
 ) with scenarios {
-  var stocks = Map<Text, Stock>.of_pairs([("", top)])
-  for copied in copies {
-    stocks["{stocks.keys()[copied.inside % stocks.size]}{copied.route}/"] = copied.stock
-  }
-
+  stocks = branching_nest(top, copies, route => route.name)
   words = stocks
     .map((at, stock) => texts_of(stock).map((path, text) => "{at}{path}={text}").join(" "))
     .join(" ")
 
   // The levels have the numbers that they'd have with nothing skipped.
-  var tops = List<Text>()
-  for level in nesting.find_levels(tree_of(words)).levels {
-    tops.push(if level.outer is some(outer) { "{tops[outer]}{level.route.join("/")}/" } else { "" })
-  }
-
+  tops = tops_of(nesting.find_levels(tree_of(words)).levels)
   expect tops.sorted() == stocks.keys().sorted()
 
   var files = List<ModelFile>()
@@ -958,7 +937,7 @@ test "with any names skipped, a survey and a rescue match a plain model" (
 
 // A project whose hull was edited each day, and copied to `{stem}1`, `{stem}2` and so on.
 fn daily_backups(stem: Str, days: Size, same: Str) -> Text {
-  backups = List.filled_by(days, at => nested("{stem}{at + 1}", ["", "{same} hull=hull{at + 1}"]))
+  backups = List.filled_by(days, at => in_folder("{stem}{at + 1}", "{same} hull=hull{at + 1}"))
   "{same} hull=hull{days} {backups.join(" ")}"
 }
 
@@ -1038,7 +1017,7 @@ test "old backups that aren't levels don't hide the recent ones" with scenarios 
   var words = "crew=crew logo=logo hull=hull6"
   for day in 1..=6 {
     age = if day <= 4 { "{day}" } else { "" }
-    words += " " + nested("backup-{day}", ["", "crew=crew{age} logo=logo{age} hull=hull{day}"])
+    words += " " + in_folder("backup-{day}", "crew=crew{age} logo=logo{age} hull=hull{day}")
   }
 
   with_ship(words, () => {
@@ -1061,7 +1040,7 @@ test "old backups that aren't levels don't hide the recent ones" with scenarios 
 
 test "packages side by side that share only a license aren't levels" with scenarios {
   packages = List.filled_by(5, at => {
-    nested("p{at + 1}", ["", "LICENSE=LICENSE README=readme{at + 1} setup.py=setup{at + 1}"])
+    in_folder("p{at + 1}", "LICENSE=LICENSE README=readme{at + 1} setup.py=setup{at + 1}")
   })
 
   with_ship("LICENSE=LICENSE README=README setup.py=setup.py {packages.join(" ")}", () => {
@@ -1158,8 +1137,8 @@ test "a copy whose name ends in a space can't be taken for the folder beside it"
 
 test "a doubtful folder with a skipped cache doesn't read like a real backup" with scenarios {
   backup = nested("backup/ship", ["a=a b=b c=c d=d", "a=a b=b c=c d=tin cache/x=cache/x"])
-  exact = nested("old", ["", "a=a b=b c=c d=d"])
-  doubtful = nested("ship", ["", "a=a b=b cache/y=cache/y"])
+  exact = in_folder("old", "a=a b=b c=c d=d")
+  doubtful = in_folder("ship", "a=a b=b cache/y=cache/y")
   with_ship("{backup} {exact} {doubtful}", () => {
     expected = """
       Found 16 files in 7 folders, 3 deep.
@@ -1182,7 +1161,7 @@ test "a doubtful folder with a skipped cache doesn't read like a real backup" wi
 test "a backup at old/ship is found beside one at ship, though old/ has notes" with scenarios {
   same = "crew=crew logo=logo"
   namesake = nested("ship", ["{same} hull=steel old/notes=notes", "{same} hull=tin"])
-  in_old = nested("old/ship", ["", "{same} hull=oak"])
+  in_old = in_folder("old/ship", "{same} hull=oak")
   with_ship("{namesake} {in_old}", () => {
     expected = """
       Found 10 files in 4 folders, 2 deep.
@@ -1209,7 +1188,7 @@ test "backups side by side are numbered by their names, so 10 comes before 9" wi
   same = "crew=crew logo=logo"
   var words = "{same} hull=steel"
   for (day, hull) in [(8, "tin"), (9, "tin"), (10, "iron")] {
-    words += " " + nested("backup-{day}", ["", "{same} hull={hull}"])
+    words += " " + in_folder("backup-{day}", "{same} hull={hull}")
   }
 
   with_ship(words, () => {
@@ -1227,7 +1206,7 @@ test "backups side by side are numbered by their names, so 10 comes before 9" wi
 
 test "empty files count toward the half of a backup that has to be unchanged" with scenarios {
   same = "crew=crew init= todo="
-  backups = List.filled_by(7, at => nested("backup-{at + 1}", ["", "{same} hull=tin logo=star"]))
+  backups = List.filled_by(7, at => in_folder("backup-{at + 1}", "{same} hull=tin logo=star"))
   with_ship("{same} hull=steel logo=comet {backups.join(" ")}", () => {
     text = run_command("ship --rescue saved").stdout
     expect rows_under(text, "Rescued") == ["level-1/hull", "level-1/logo"]

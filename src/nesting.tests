@@ -1,4 +1,4 @@
-import ./samples { nested, tree_of }
+import ./samples { in_folder, nested, tree_of }
 
 fn places(levels: [Level]) -> List<Text> {
   levels.filter_map(level => "{level.route.join("/")} in {try level.outer}")
@@ -41,18 +41,18 @@ test "a project may have grown a lot since its only copy" {
 }
 
 test "each copy may have a name of its own" {
-  words = "{ship} " + nested("may", ["", nested("april", [ship, "hull=tin engines=ion art"])])
+  words = "{ship} " + in_folder("may", nested("april", [ship, "hull=tin engines=ion art"]))
   expect copies(words) == ["may in 0", "april in 1"]
 }
 
 test "copies side by side are numbered before the copies in them" {
-  words = nested("old/a", [ship, nested("old/c", [ship, ship])]) + " " + nested("old/b", ["", ship])
+  words = nested("old/a", [ship, nested("old/c", [ship, ship])]) + " " + in_folder("old/b", ship)
   expect copies(words) == ["old/a in 0", "old/b in 0", "old/c in 1"]
 }
 
 test "many backups beside a copy don't hide it" {
   words =
-    [1, 2, 3, 4, 5, 6, 7, 8, 9].map(day => nested("old/day{day}", ["", "hull=steel old"])).join(" ")
+    [1, 2, 3, 4, 5, 6, 7, 8, 9].map(day => in_folder("old/day{day}", "hull=steel old")).join(" ")
   expect copies("hull=steel {words}").size == 9
 }
 
@@ -84,10 +84,10 @@ test "the folder on the way to a copy doesn't count against it" {
 test "a real copy doesn't vouch for a lookalike at another route" {
   namesake = "hull=a engines=b art/logo=c"
   real = nested("old", [ship, ship])
-  beside = "{real} " + nested("ship", ["", namesake])
+  beside = "{real} " + in_folder("ship", namesake)
   expect copies(beside) == ["old in 0"] and lookalikes(beside) == ["ship in 0"]
 
-  inside = "{real} " + nested("old/rival/old", ["", namesake])
+  inside = "{real} " + in_folder("old/rival/old", namesake)
   expect copies(inside) == ["old in 0"] and lookalikes(inside) == ["rival/old in 1"]
 }
 
@@ -302,7 +302,7 @@ test "a backup that's nearly the same as the project isn't hidden by any others"
     for _ in 0..run.length {
       day += 1
       route = run.filing.route(day)
-      backup = nested(route, ["", run.age.words])
+      backup = in_folder(route, run.age.words)
       if run.age.is_nearly_the_same { expected += copies("{ship} {backup}") }
       words += if run.has_logs { " {backup} {route}.log=log{day}" } else { " {backup}" }
     }
@@ -320,12 +320,12 @@ test "backups are found whatever each one has of the earlier ones" {
   var words = "{ship}", traces = ""
   for day in 0..12 {
     route = filing.route(day)
-    words += " {route}.log=log{day} " + nested(route, ["", "{Age.edited.words} {traces}"])
+    words += " {route}.log=log{day} " + in_folder(route, "{Age.edited.words} {traces}")
     match kept {
       :nothing => {}
       :empty_folder => traces += " {route}"
       :log => traces += " {route}.log=log{day}"
-      :whole_copy => traces += " " + nested(route, ["", Age.edited.words])
+      :whole_copy => traces += " " + in_folder(route, Age.edited.words)
     }
   }
 
@@ -340,9 +340,9 @@ test "backups with a backup/ of their own are found, as they are without it" {
   var plain = "{ship} crew=ann backup/readme=help", inner_folders = ""
   for day in 0..20 {
     route = filing.route(day)
-    plain += " " + nested(route, ["", "{age.words} crew=ann"])
+    plain += " " + in_folder(route, "{age.words} crew=ann")
     if has_logs { plain += " {route}.log=log{day}" }
-    inner_folders += " " + nested(route, ["", inner])
+    inner_folders += " " + in_folder(route, inner)
   }
 
   expect copies(plain).size == 20 and copies(plain + inner_folders) == copies(plain)
@@ -352,7 +352,7 @@ test "one identical file is enough for such backups, if they have logs or are fi
   (filing, has_logs) = each((Filing.in_a_folder, true), (Filing.by_month, false))
   var words = "{ship}"
   for day in 0..20 {
-    words += " " + nested(filing.route(day), ["", "{Age.old.words} backup/state=day{day}"])
+    words += " " + in_folder(filing.route(day), "{Age.old.words} backup/state=day{day}")
     if has_logs { words += " {filing.route(day)}.log=log{day}" }
   }
 
@@ -367,7 +367,7 @@ test "packages that share only a license aren't copies, wherever their own files
     ("src/vendor/p", "src/a=a"),
   )
 
-  packages = List.filled_by(5, at => nested("{stem}{at}", ["", "license=mit {files}"]))
+  packages = List.filled_by(5, at => in_folder("{stem}{at}", "license=mit {files}"))
   expect_no_copy("{project} {packages.join(" ")}")
 }
 
@@ -380,7 +380,7 @@ test "the project's own folders still count against a copy" {
 }
 
 test "the folder around a backup isn't a copy just because another backup has the same name" {
-  words = nested("ship", [ship, ship]) + " " + nested("old/ship", ["", ship])
+  words = nested("ship", [ship, ship]) + " " + in_folder("old/ship", ship)
   expect copies(words) == ["old/ship in 0", "ship in 0"]
 }
 

@@ -1,5 +1,6 @@
 // Reads the printed report as its user would, since that's what they act on.
-import ./samples { nested, tree_of }
+import ./samples { Branch, branching_nest, in_folder, nested, tree_of }
+import ./sections { rows_by_level }
 
 fn report_on(words: Str, skipped: [Text] = []) -> Text {
   report(Survey.of(tree_of(words), Set.of(skipped)))
@@ -7,7 +8,8 @@ fn report_on(words: Str, skipped: [Text] = []) -> Text {
 
 test "the report on copies side by side" {
   (ship, older) = ("hull=steel engines=ion", "hull=tin engines=ion")
-  words = [nested("may", [ship, ship, older]), nested("june", ["", ship, ship, ship])].join(" ")
+  june = in_folder("june", nested("june", [ship, ship, ship]))
+  words = nested("may", [ship, ship, older]) + " " + june
   expected = """
     Found 12 files in 6 folders, 3 deep.
     The project holds 5 nested copies of itself: 4 redundant, 1 to keep.
@@ -48,21 +50,21 @@ test "a lookalike is placed in the level that it's in" {
 
 test "work that one level has twice is still only there" {
   text = report_on(nested("ship", ["hull=steel a=plan b=plan", "hull=steel a=diary b=diary"]))
-  expect rows_of(text, "Work with no copy higher up")
+  expect rows_by_level(text, "Work with no copy higher up")
     == [(0, "only here a"), (0, "only here b"), (1, "only here a"), (1, "only here b")]
 }
 
 test "an old hull is shown even if its backup is too small to be taken for a copy" {
   (small, grown) = ("hull=tin engines=ion", "hull=steel engines=ion a=1 b=2 c=3 d=4")
   monday = nested("backup/mon", [grown, small])
-  text = report_on("{monday} " + nested("backup/tue", ["", monday]))
+  text = report_on("{monday} " + in_folder("backup/tue", monday))
   expect text.contains("1 redundant, 0 to keep") and text.contains("  backup/mon/hull\n")
 }
 
 test "what's beside the copies is listed once, and only if the rest of level 0 lacks it" {
   files = "hull=steel art/old/logo=comet old/2026/x/hull=steel old/a#=diary old/2026/b=diary"
   text = report_on(nested("old/2026/ship", [files, files]).replace("#", "\u{1b}"))
-  expect rows_of(text, "Beside the copies, but not in one, so keep it") == [(0, `old/a\x1b`)]
+  expect rows_by_level(text, "Beside the copies, but not in one, so keep it") == [(0, `old/a\x1b`)]
 }
 
 test "no name can steer the terminal, in any section" {
@@ -139,27 +141,14 @@ test "what's beside the copies is still listed if its only other copy is skipped
   same = "a=1 b=2 c=3"
   words =
     nested("backup/ship", ["{same} backup/cache=diary backup/notes=diary cache/notes=diary", same])
-  expect rows_of(report_on(words, ["cache"]), "Beside the copies, but not in one, so keep it")
+  expect rows_by_level(report_on(words, ["cache"]), "Beside the copies, but not in one, so keep it")
     == [(0, "backup/notes")]
-}
-
-// Returns a section's rows, with a row such as "levels 2-4 …" repeated for each of its levels.
-fn rows_of(text: Str, title: Str) -> List<(Int, Text)> {
-  var rows = List<(Int, Text)>()
-  (_, some(rest)) = text.cut_text("\n{title}\n") else return rows
-  for line in rest.cut_text("\n\n").0.lines() {
-    words = line.words().list()
-    ends = words[1].split('-').map(end => end.to_int() else panic("a level has a number"))
-    for number in ends[0]..=ends[ends.size - 1] { rows.push((number, words[2..].join(" "))) }
-  }
-
-  rows
 }
 
 // Follows the report's directions to each level's folder.
 fn folders_in(text: Str) -> List<Text> {
   var folders: List<Text> = [""]
-  for (number, row) in rows_of(text, "Nesting") {
+  for (number, row) in rows_by_level(text, "Nesting") {
     (route, some(place)) = row.cut_text(" in ") else continue
     outer = if place == "the level before" {
       number - 1
@@ -181,19 +170,12 @@ table Backup | route: Str {
 
 type Hull = steel | tin | oak | glass | paper
 
-// A copy is put inside one of the levels that were made before it.
-data Copied { inside: u8, backup: Backup, hull: Hull }
-type Copies = List<Copied> where 1 <= it.size <= 10
+type Copies = List<Branch<Backup, Hull>> where 1 <= it.size <= 10
 
 test "in a branching nest, the report leads to each level and says what a plain model does" (
   copies: Copies,
 ) {
-  var hulls = Map<Text, Hull>.of_pairs([("", :steel)])
-  for copied in copies {
-    outer = hulls.keys()[copied.inside % hulls.size]
-    hulls["{outer}{copied.backup.route}/"] = copied.hull
-  }
-
+  hulls = branching_nest(Hull.steel, copies, backup => backup.route)
   text = report_on(hulls.map((at, hull) => "{at}hull={hull} {at}a=1 {at}b=2 {at}c=3").join(" "))
   folders = folders_in(text)
   expect folders.sorted() == hulls.keys().sorted()
@@ -225,8 +207,8 @@ test "in a branching nest, the report leads to each level and says what a plain 
     }
   }
 
-  expect rows_of(text, "Verdicts") == verdicts
-  expect rows_of(text, "Work with no copy higher up") == work
+  expect rows_by_level(text, "Verdicts") == verdicts
+  expect rows_by_level(text, "Work with no copy higher up") == work
 }
 
 // Before each backup, the hull is replaced and the project grows by some files.
@@ -254,7 +236,7 @@ test "a backup's work that the project lacks is pointed out, whichever backups a
   folders = folders_in(text)
   var saved: List<Text> = [today.name]
   for title in ["Work with no copy higher up", "Beside the copies, but not in one, so keep it"] {
-    for (number, row) in rows_of(text, title) {
+    for (number, row) in rows_by_level(text, title) {
       path = row.words().last() else panic("a row ends with a path")
       saved.push(files[folders[number] + path])
     }
@@ -272,9 +254,8 @@ table Namesake | route: Str {
 // What a folder has under one of the project's names.
 type Entry = nothing | same_file | empty_file | folder
 
-// A folder that's named like the project, inside one of those that were made before it.
-data Drawn { inside: u8, place: Namesake, entries: [Entry; 4] }
-type Drawing = List<Drawn> where 1 <= it.size <= 6
+// Folders that are named like the project.
+type Drawing = List<Branch<Namesake, [Entry; 4]>> where 1 <= it.size <= 6
 
 fn names_in(folder: Str, paths: [Text]) -> Set<Text> {
   Set.of(paths.filter_map(path => "{(try path.strip_prefix(folder)).cut('/').0}"))
@@ -284,12 +265,7 @@ test "a level is called safe to remove only if its nest begins with most of the 
   top: [Entry; 4],
   drawing: Drawing,
 ) {
-  var drawn = Map<Text, [Entry; 4]>.of_pairs([("", top)])
-  for each in drawing {
-    outer = drawn.keys()[each.inside % drawn.size]
-    drawn["{outer}{each.place.route}/"] = each.entries
-  }
-
+  drawn = branching_nest(top, drawing, place => place.route)
   var files = Map<Text, Text>()
   for at, entries in drawn {
     files["{at}license"] = "mit"
@@ -306,7 +282,7 @@ test "a level is called safe to remove only if its nest begins with most of the 
   }
 
   text = report_on(files.map((path, text) => "{path}={text}").join(" "))
-  (folders, verdicts) = (folders_in(text), rows_of(text, "Verdicts"))
+  (folders, verdicts) = (folders_in(text), rows_by_level(text, "Verdicts"))
   var names = names_in("", files.keys())
   names.retain(name => not folders.any(folder => folder.starts_with("{name}/")))
 
@@ -350,7 +326,8 @@ test "a folder's advice says that only skipped files aren't rescued just when th
 ) {
   same = "a=1 b=2 c=3 d=4"
   namesake: Str = if is_ship_doubtful { "a=1 b=2" } else { same }
-  var words = nested("ship", [same, namesake, namesake]) + " " + nested("old", ["", same, same])
+  var words =
+    nested("ship", [same, namesake, namesake]) + " " + in_folder("old", nested("old", [same, same]))
   var denied = List<Text>(), fates = Map<Text, Fate>()
   for at, extra in extras {
     level = "{extra.nest()}/".repeat(if extra.is_deeper { 2 } else { 1 })

@@ -3,6 +3,7 @@ import io
 import system { Disk, FakeDisk, Fs }
 import unix { FileControl, FileInfo }
 import ./descent
+import ./nesting { Level }
 import ./tree { Tree }
 
 // Lays out levels, each at `route` in the last. A level is words such as "parts/hull=v1", and a
@@ -14,6 +15,39 @@ pub fn nested(route: Str, levels: [Str]) -> Text {
   }
 
   words.join(" ")
+}
+
+// Returns the words for the same files, once they're put in the folder at `path`.
+pub fn in_folder(path: Str, words: Str) -> Text {
+  words.words().map(word => "{path}/{word}").join(" ")
+}
+
+// A copy that's put at `route` inside one of the levels that were made before it.
+pub data Branch<R, T> { inside: u8, route: R, holds: T }
+
+// Returns what each level of a branching nest holds, by its whole path, such as "old/may/".
+pub fn branching_nest<R, T: Copy>(
+  top: T,
+  branches: [Branch<R, T>],
+  path_of: fn(R) -> Str,
+) -> Map<Text, T> {
+  var levels = Map<Text, T>.of_pairs([("", top)])
+  for branch in branches {
+    outer = levels.keys()[branch.inside % levels.size]
+    levels["{outer}{path_of(branch.route)}/"] = branch.holds
+  }
+
+  levels
+}
+
+// Returns the whole path of each level that was found, in the same form.
+pub fn tops_of(levels: [Level]) -> List<Text> {
+  var tops = List<Text>()
+  for level in levels {
+    tops.push(if level.outer is some(outer) { "{tops[outer]}{level.route.join("/")}/" } else { "" })
+  }
+
+  tops
 }
 
 pub fn put_ship(edit disk: FakeDisk, words: Str) {

@@ -1,5 +1,5 @@
 import ./nesting
-import ./samples { nested, tree_of }
+import ./samples { in_folder, nested, tops_of, tree_of }
 
 // Returns the whole path of each file that's skipped.
 fn skipped_in(words: Str, names: [Text], denied: [Text] = []) -> List<Text> {
@@ -63,7 +63,7 @@ test "the names that lead to a backup skip nothing in it, whether or not it's a 
   for path, kind in kinds {
     is_leaf = not kinds.any((other, _) => other.starts_with("{path}/"))
     if kind is :whole_copy {
-      words += " " + nested(path, ["", same])
+      words += " " + in_folder(path, same)
       paths += same.words().map(word => "{path}/{word.cut('=').0}")
     } else if kind is :folder or not is_leaf {
       words += " {path}/sketch{paths.size}={path}"
@@ -76,11 +76,7 @@ test "the names that lead to a backup skip nothing in it, whether or not it's a 
   }
 
   levels = nesting.find_levels(tree_of(words, denied)).levels
-  var tops = List<Text>()
-  for level in levels {
-    tops.push(if level.outer is some(outer) { "{tops[outer]}{level.route.join("/")}/" } else { "" })
-  }
-
+  tops = tops_of(levels)
   expected = paths.filter(path => {
     number = tops.find_last_where(top => path.starts_with(top)) else panic("level 0 has it")
     whole = if kinds.get(path) is some(:locked_folder) { "{path}/" } else { path }

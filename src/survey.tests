@@ -4,7 +4,7 @@ import system { Disk, FakeDisk, Fs }
 import unix { FileControl, FileInfo }
 import ./descent
 import ./report
-import ./samples { nested, put_ship, tree_of }
+import ./samples { nested, put_ship, tops_of, tree_of }
 import ./versions
 
 // There are few of each, so that levels often have the same ones.
@@ -63,13 +63,7 @@ test "a nest's verdicts and versions match a plain model" (
 
 // Pretends to throw away all that the survey allows, and expects every content to be left.
 fn expect_nothing_lost(found: Survey, words: Str) {
-  var roots = List<Text>()
-  for level in found.nest.levels {
-    roots.push(
-      if level.outer is some(outer) { "{roots[outer]}{level.route.join("/")}/" } else { "" }
-    )
-  }
-
+  roots = tops_of(found.nest.levels)
   var left = Set<Text>(), all = Set<Text>()
   for word in words.words() {
     (path, some(text)) = word.cut('=') else continue
