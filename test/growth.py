@@ -1,9 +1,9 @@
 #!/usr/bin/env python3
 """Checks that the survey's time grows in step with the depth, whether or not it finds a nest."""
-from nests import expect, nest, timed_survey
+from nests import expect_linear_time, nest, timed_survey
 
 
-def seconds(route, count, files_of, open_files):
+def seconds(files_of, count, route, open_files):
     """Returns the processor time that a survey spends in its own code."""
     with nest(route, count, lambda level: files_of(level, count)):
         return timed_survey(open_files)[1]
@@ -44,21 +44,15 @@ def bushy(level, count):
     return {"hull": "steel", "src/a/b/engines": "ion"}
 
 
-# Each shape comes with its route, and any limit on open files.
+# Each shape comes with its greatest depth, its route, and any limit on open files.
 SHAPES = [
-    ("ship", logbook, None),
-    ("backup/ship", bare, None),
-    ("old", diary, None),
-    ("old", packaged, None),
-    ("old", alternating, None),
-    ("old", licensed, None),
-    ("old", bushy, 16),
+    (logbook, 20000, "ship", None),
+    (bare, 20000, "backup/ship", None),
+    (diary, 20000, "old", None),
+    (packaged, 20000, "old", None),
+    (alternating, 20000, "old", None),
+    (licensed, 20000, "old", None),
+    (bushy, 20000, "old", 16),
 ]
 
-# Ten times the depth should take ten times as long. It takes a hundred if the time is quadratic.
-slow = []
-for route, files_of, open_files in SHAPES:
-    shallow, deep = (seconds(route, count, files_of, open_files) for count in (2000, 20000))
-    if deep > 25 * shallow + 0.5:
-        slow.append(f"{files_of.__name__}: {shallow:.2f} s and then {deep:.2f} s")
-expect(slow, [])
+expect_linear_time(seconds, SHAPES)

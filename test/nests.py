@@ -73,5 +73,19 @@ def timed_survey(open_files=None, options=()):
     return report, after - before
 
 
+def expect_linear_time(seconds, shapes):
+    """Times each shape at a tenth of its greatest size, and then at that size.
+
+    A shape is the arguments of `seconds`: a function that gives files, the size, and any others.
+    """
+    slow = []
+    for files_of, most, *others in shapes:
+        small, large = (seconds(files_of, size, *others) for size in (most // 10, most))
+        # Ten times the size should take ten times as long. It takes a hundred if it's quadratic.
+        if large > 25 * small + 0.5:
+            slow.append(f"{files_of.__name__}: {small:.2f} s and then {large:.2f} s")
+    expect(slow, [])
+
+
 def expect(actual, expected):
     assert actual == expected, f"expected {expected!r}\nbut got {actual!r}"

@@ -3,7 +3,7 @@
 import os
 import shutil
 
-from nests import expect, nest, timed_survey
+from nests import expect, expect_linear_time, nest, timed_survey
 
 SAME = {"crew": "crew", "logo": "comet"}
 
@@ -23,24 +23,25 @@ def cluttered(level):
     return SAME | {"parts/cache/index": f"index {level}", "hull": f"hull {level // 500}"}
 
 
-def seconds(files_of, count, rescued):
+def seconds(files_of, count, options, rescued_at, safe_folders):
     """Times a nest with two branches of `count` levels, whose numbers alternate between them."""
     with nest("old", count, lambda level: files_of(count + level)):
         os.rename("ship", "branch")
     with nest("old", count + 1, lambda level: files_of(level - 1)):
         os.rename("branch", "ship/ship")
-        skips = ["--skip", "cache", "--skip", "old"] if files_of is cluttered else []
-        report, spent = timed_survey(16, ["--rescue", "saved", *skips])
+        report, spent = timed_survey(16, ["--rescue", "saved", *options])
     shutil.rmtree("saved")
-    expect(report.splitlines()[2], f"Rescued {rescued:,} files.")
-    expect(report.count("safe to remove"), 0 if skips else 2)
+    expect(report.splitlines()[2], f"Rescued {rescued_at(count):,} files.")
+    expect(report.count("safe to remove"), safe_folders)
     return spent
 
 
-# Ten times the depth should take ten times as long. It takes a hundred if the time is quadratic.
-slow = []
-for files_of, rescued in [(busy, 2000), (settled, 6), (cluttered, 2)]:
-    shallow, deep = (seconds(files_of, 500 * scale, rescued * scale) for scale in (1, 10))
-    if deep > 25 * shallow + 0.5:
-        slow.append(f"{files_of.__name__}: {shallow:.2f} s and then {deep:.2f} s")
-expect(slow, [])
+# Each shape comes with its greatest depth, its options, the number of files that are rescued at a
+# depth, and the number of folders that are then safe to remove.
+SHAPES = [
+    (busy, 5000, [], lambda count: 4 * count, 2),
+    (settled, 5000, [], lambda count: 6 * count // 500, 2),
+    (cluttered, 5000, ["--skip", "cache", "--skip", "old"], lambda count: 2 * count // 500, 0),
+]
+
+expect_linear_time(seconds, SHAPES)

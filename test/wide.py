@@ -1,6 +1,6 @@
 #!/usr/bin/env python3
 """Checks that the survey's time grows in step with the number of folders side by side."""
-from nests import expect, nest, timed_survey
+from nests import expect, expect_linear_time, nest, timed_survey
 
 
 def packages(number):
@@ -61,21 +61,16 @@ SHAPES = [
 ]
 
 
-def seconds(files_of, width, copies):
+def seconds(files_of, width, copies_at):
     files = {"hull": "steel"}
     for number in range(width):
         files.update(files_of(number))
     with nest("", 1, lambda _: files):
         report, spent = timed_survey()
+    copies = copies_at(width)
     answer = f"The project holds {copies:,} nested" if copies else "No nested copy"
     expect(report.splitlines()[1][: len(answer)], answer)
     return spent
 
 
-# Ten times the width should take ten times as long. It takes a hundred if the time is quadratic.
-slow = []
-for files_of, most, copies in SHAPES:
-    narrow, wide = (seconds(files_of, width, copies(width)) for width in (most // 10, most))
-    if wide > 25 * narrow + 0.5:
-        slow.append(f"{files_of.__name__}: {narrow:.2f} s and then {wide:.2f} s")
-expect(slow, [])
+expect_linear_time(seconds, SHAPES)
