@@ -14,6 +14,25 @@ fn with_ship(words: Str, scene: fn()) {
   })
 }
 
+// Calls `run` again and again, and pauses the tool one file operation later each time, to call
+// `meddle`. Both get that operation's number. Returns their results, up to and including the first
+// run that ended before its pause.
+fn pause_at_each_operation<A, B>(
+  run: concurrent fn(Int) -> A,
+  meddle: concurrent fn(Int) -> B,
+) -> List<(A, B?)> {
+  var results = List<(A, B?)>()
+  for operation in 1..1000 {
+    (ran, meddled) =
+      sim.pause_at_file_operation(operation, 1m, () => run(operation), _ => meddle(operation))
+    is_last = meddled is none
+    results.push((ran, meddled))
+    if is_last { break }
+  }
+
+  results
+}
+
 const ship = "hull=steel parts/engines=ion"
 
 test "the report on a small nest" with scenarios {
@@ -123,20 +142,16 @@ test "a reader that goes away ends the tool with 141" with scenarios {
 
 test "a file that's overwritten between its two readings isn't taken for a copy" with scenarios {
   with_ship(nested("old", [ship, ship]), () => {
-    // The survey is paused at each of its file operations in turn, and the top's hull is replaced.
-    var outcomes = List<(Int, Bool)>()
-    for operation in 1..1000 {
-      write_file("ship/hull", "steel")
-      (result, overwritten) = sim.pause_at_file_operation(
-        operation,
-        1m,
-        () => run_command("ship"),
-        _ => write_file("ship/hull", "cardboard"),
-      )
+    runs = pause_at_each_operation(
+      _ => {
+        write_file("ship/hull", "steel")
+        run_command("ship")
+      },
+      _ => write_file("ship/hull", "cardboard"),
+    )
 
-      outcomes.push((result.exit_code, result.stdout.contains("level 1  redundant")))
-      if overwritten is none { break }
-    }
+    var outcomes =
+      runs.map(((result, _)) => (result.exit_code, result.stdout.contains("level 1  redundant")))
 
     // First it sees the new hull, then it notices the change, and last it has already compared.
     outcomes.dedup()
@@ -160,20 +175,19 @@ test "a file that's written to while it's being read is reported" with scenarios
   (level, how) = (each(0, 1), each(Edit.all))
   path = "ship/{"old/".repeat(level)}hull"
   with_ship(nested("old", ["a=1 b=2 hull={hull}", "a=1 b=2 hull={hull}"]), () => {
-    var outcomes = List<(Int, Bool)>()
-    for operation in 1..1000 {
-      write_file(path, hull)
-      (result, written) = sim.pause_at_file_operation(
-        operation,
-        1m,
-        () => run_command("ship"),
-        _ => write_file(path, edited(hull, how)),
-      )
+    runs = pause_at_each_operation(
+      _ => {
+        write_file(path, hull)
+        run_command("ship")
+      },
+      _ => write_file(path, edited(hull, how)),
+    )
 
+    var outcomes = List<(Int, Bool)>()
+    for (result, _) in runs {
       expect (result.exit_code == 1)
         == result.stdout.ends_with("level {level}  hull: it changed during the survey\n")
       outcomes.push((result.exit_code, result.stdout.contains("level 1  redundant")))
-      if written is none { break }
     }
 
     outcomes.dedup()
@@ -599,21 +613,17 @@ test "a file that's written to during a rescue is never saved in part" with scen
   hull = "steel".repeat(60_000)  // It's copied in two pieces.
   changed = "!{hull[2..]}!"
   with_ship(nested("old", ["a=1 b=2", "a=1 b=2 hull={hull}"]), () => {
-    var outcomes = List<(Int, Bool, Text?)>()
-    for operation in 1..1000 {
-      write_file("ship/old/hull", hull)
-      (result, written) = sim.pause_at_file_operation(
-        operation,
-        1m,
-        () => run_command("ship --rescue saved{operation}"),
-        _ => write_file("ship/old/hull", changed),
-      )
+    runs = pause_at_each_operation(
+      operation => {
+        write_file("ship/old/hull", hull)
+        result = run_command("ship --rescue saved{operation}")
+        saved = read_file("saved{operation}/level-1/hull")
+        (result.exit_code, result.stdout.contains("safe to remove"), saved)
+      },
+      _ => write_file("ship/old/hull", changed),
+    )
 
-      saved = read_file("saved{operation}/level-1/hull")
-      outcomes.push((result.exit_code, result.stdout.contains("safe to remove"), saved))
-      if written is none { break }
-    }
-
+    var outcomes = runs.map(((outcome, _)) => outcome)
     outcomes.dedup()
     expect outcomes == [(0, true, changed), (1, false, none), (0, true, hull)]
   })
@@ -621,17 +631,15 @@ test "a file that's written to during a rescue is never saved in part" with scen
 
 test "of two rescues to the same OUT, one is refused" with scenarios {
   with_ship(nested("old", ["a=1 b=2", "a=1 b=2 hull=tin"]), () => {
-    for operation in 1..1000 {
-      arguments = "ship --rescue saved{operation}"
-      (first, some(second)) = sim.pause_at_file_operation(
-        operation,
-        1m,
-        () => run_command(arguments),
-        _ => run_command(arguments),
-      ) else break
+    runs = pause_at_each_operation(
+      operation => run_command("ship --rescue saved{operation}"),
+      operation => run_command("ship --rescue saved{operation}"),
+    )
 
+    for at, run in runs {
+      (first, some(second)) = run else break
       expect [first.exit_code, second.exit_code].sorted() == [0, 2]
-      expect files_below("saved{operation}/") == Map.of_pairs([("level-1/hull", "tin")])
+      expect files_below("saved{at + 1}/") == Map.of_pairs([("level-1/hull", "tin")])
     }
   })
 }
