@@ -1,3 +1,4 @@
+import ./nesting { Level, find_levels }
 import ./samples { in_folder, nested, tree_of }
 
 fn places(levels: [Level]) -> List<Text> {
