@@ -92,8 +92,8 @@ fn candidates_in(tree: Tree, ends: Ends, candidates: [Candidate], outer: Size) -
 
     likeness = recognizer.likeness_of(walk.folder, walk.route)
     if likeness is :unlike { continue }
-    shares_bytes = likeness is :shares_bytes
-    found.push(Candidate { root: walk.folder, outer, route: walk.route, shares_bytes })
+    (route, shares_bytes) = (walk.route.map(name => copy name), likeness is :shares_bytes)
+    found.push(Candidate { root: walk.folder, outer, route, shares_bytes })
     walk.pass_over()
   }
 

@@ -76,25 +76,27 @@ pub fn find_levels(tree: Tree) -> Nest {
       or any inner in result.levels { inner.outer == number }
   }
 
-  candidates = find_candidates(tree)
-  is_copy = find_copies(candidates)
+  found = find_candidates(tree)
+  is_copy = find_copies(found)
+  spec candidates = found  // The loop takes `found` apart, so that no route is copied.
   prove every at, each in candidates {
     if is_copy[at] { is_copy[each.outer] }
   }
 
   var nest = Nest { levels: [Level { root: tree.top(), outer: none, route: [] }], lookalikes: [] }
   var numbers = Map<Size, Size>.of_pairs([(0, 0)])
-  for at in 1..candidates.size {
+  for at, candidate in take found {
     invariant is_numbering(candidates, is_copy, numbers, nest.levels)
     invariant every done in 1..at {
       if is_copy[done] { numbers.has(done) }
     }
 
-    invariant every done, _ in numbers { done < at }
+    invariant every done, _ in numbers { done == 0 or done < at }
 
-    candidate = candidates[at]
+    if at == 0 { continue }  // That's the top.
+
     outer = numbers.get(candidate.outer) else continue  // It's inside a lookalike.
-    level = Level { root: candidate.root, outer, route: candidate.route.map(name => copy name) }
+    level = Level { root: candidate.root, outer, route: candidate.route }
     if is_copy[at] {
       numbers[at] = nest.levels.size
       nest.levels.push(level)

@@ -252,7 +252,7 @@ fn with_logs(top: Folder, folders: [Text]) -> Set<Text> {
 // Which candidates are copies.
 
 // A folder that may be a copy of the candidate `outer`, which is the nearest one above it.
-pub data Candidate { root: FolderId, outer: Size, route: List<Str>, shares_bytes: Bool }
+pub data Candidate { root: FolderId, outer: Size, route: List<Text>, shares_bytes: Bool }
 
 pub spec fn has_bytes_at_its_route(candidates: [Candidate], candidate: Candidate) -> Bool {
   any each in candidates { each.shares_bytes and each.route == candidate.route }
@@ -271,8 +271,16 @@ pub fn find_copies(candidates: [Candidate]) -> List<Bool> {
         or any inner in at + 1..candidates.size { candidates[inner].outer == at and result[inner] })
   }
 
-  routes = Set.of(candidates.filter(each => each.shares_bytes).map(each => each.route[..]))
-  var is_copy = candidates.map(each => routes.has(each.route[..]))
+  var routes = Set<[Text]>()
+  for at, each in candidates {
+    invariant every candidate in candidates {
+      routes.has(candidate.route[..]) == has_bytes_at_its_route(candidates[..at], candidate)
+    }
+
+    if each.shares_bytes { routes.add(each.route) }
+  }
+
+  var is_copy = candidates.map(each => each.shares_bytes or routes.has(each.route[..]))
   for at, candidate in reverse candidates {
     invariant is_copy.size == candidates.size
     invariant every number, each in candidates {

@@ -8,6 +8,13 @@ pub fn shown_path(names: [Str]) -> Text {
   var text = ""
   for at, name in names {
     if at > 0 { text.push('/') }
+
+    // Most names are plain, and a report on many long routes has millions of them.
+    if name.bytes.all(byte => byte is '!'..='~' and byte != '\\') {
+      text.add(name)
+      continue
+    }
+
     (before, rest) = unicode.split_prefix_where(name, is_blank)
     (middle, after) = unicode.split_suffix_where(rest, is_blank)
     add_bytes(edit text, before)
