@@ -85,8 +85,7 @@ fn candidates_in(tree: Tree, ends: Ends, candidates: [Candidate], outer: Size) -
   var recognizer = Recognizer.new(tree, ends, root, candidates[candidates[outer].outer].root)
   var found = List<Candidate>(), walk = Walk.new(tree, ends, root)
   while walk.advance() {
-    invariant identical(walk.tree, tree) and identical(walk.ends, ends) and walk.root == root
-    invariant identical(recognizer.tree, tree) and recognizer.level == root
+    // The walk is past all that's inside what it has found, so none is found inside another.
     invariant are_found_in(tree, root, outer, found)
     invariant every each in found { ends[each.root] <= walk.next }
 

@@ -139,10 +139,7 @@ fn count_files(tree: Tree, above: FolderId, below: FolderId) -> Counts {
     shared += 1
     if file is :compared(content) and twin == file {
       unchanged += 1
-      if is_nonempty_file(tree, content) {
-        prove has_nonempty_file(tree, above, content) and has_nonempty_file(tree, below, content)
-        identical += 1
-      }
+      if is_nonempty_file(tree, content) { identical += 1 }
     }
   }
 

@@ -282,7 +282,6 @@ pub fn find_copies(candidates: [Candidate]) -> List<Bool> {
 
   var is_copy = candidates.map(each => each.shares_bytes or routes.has(each.route[..]))
   for at, candidate in reverse candidates {
-    invariant is_copy.size == candidates.size
     invariant every number, each in candidates {
       is_copy[number]
         == (has_bytes_at_its_route(candidates, each)

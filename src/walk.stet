@@ -36,7 +36,6 @@ pub fn Walk.advance(edit self) -> Bool {
   proof names_go_through(@tree, parent, @folder)
   @route.truncate(@tree.folders[id].depth - @tree.folders[@root].depth - 1)
   @route.push(@tree.folders[id].name)
-  prove @tree.names_to(id) == @tree.names_to(@root) + @route
   (@folder, @next) = (id, @next + 1)
   true
 }

@@ -143,10 +143,28 @@ proof fn nothing_is_lost(survey: Survey) {
     }
   }
 
+  // A folder that may go is part of a redundant level, and so no folder of a kept level goes.
+  prove every number, verdict in survey.verdicts {
+    every id: FolderId {
+      if owns(survey.tree, levels, number, id) and survey.gives_up(id) { verdict is :redundant }
+    }
+  }
+
   prove every number, verdict in survey.verdicts {
     every file: File {
       every status: Status {
         if verdict is :kept and survey.level_has_copy(number, file, status) {
+          survey.leaves_a_copy(file, status)
+        }
+      }
+    }
+  }
+
+  // So each file of a redundant level has a copy that stays.
+  prove every number, verdict in survey.verdicts {
+    every file: File {
+      every status: Status {
+        if verdict is :redundant and survey.level_has(number, file, status) {
           survey.leaves_a_copy(file, status)
         }
       }
