@@ -36,7 +36,7 @@ The other backups are excused in two ways:
 
 For this, *another backup* is any folder that cases 1 to 4 take, or that has a shared file and shares half of its own names. Half of the level's names, without the top's other subfolders, will do if it has two shared files, or if it repeats.
 
-A candidate is a copy, and so a level, if it shares bytes as in cases 1, 2, 3 and 5, if another candidate at the same route does, or if a copy is inside it. Any other is reported as a lookalike, and all of it is kept. So is a nest in which every file differs in every level.
+A candidate is a copy, and so a level, if it has an identical file or shares bytes as in case 3, if another candidate at the same route does, or if a copy is inside it. Any other is reported as a lookalike, and all of it is kept. So is a nest in which every file differs in every level.
 
 To judge a folder, the survey looks only 64 folders down into it, and notices a route's repeats only if the route has at most 64 folders. A level's verdict covers its files at any depth.
 
